@@ -1,0 +1,23 @@
+# Notes
+
+## Open questions
+SPEC.md is a short brief. These are the readings that the package takes.
+
+- **Does a discard cancel copies?** No. It removes the item itself, and copies that rules asked for
+  are still made, since that loses less. To prevent them, discard and stop in an earlier rule.
+- **What is "declared precedence"?** Each rule has a priority, and the rule set declares how ties are
+  broken: whether a move or a discard wins, and then whether the earlier or the later action does.
+- **When does a rule fail?** When it compares a number with a value that isn't one, or reaches an
+  `abort` step. A missing field isn't a failure: tests on it are false.
+- **Are "Archive" and "archive" one destination?** That depends on the caller's storage, so rules
+  that spell a place both ways are refused.
+
+## Rules that must always hold
+1. My item stays in the default place unless a surviving action moves or discards it.
+2. No place gets the same item twice.
+3. If any rule fails partway through, my item is simply kept: nothing is moved, copied, labeled or
+   discarded.
+4. When my rules clash, the precedence that I declared decides, and nothing else does.
+5. Every action that my rules asked for is in the plan, as planned or canceled, with its rule's name.
+6. Rules run in my order: a later rule sees earlier labels, and nothing runs after a stop.
+7. The preview shows exactly what the items' own plans would do.
