@@ -3,9 +3,14 @@
 
 pub module
 
+import ./src/plan
 import ./src/precedence
 
 pub type Action = precedence.Action
 pub type Precedence = precedence.Precedence
 pub type KindPrecedence = precedence.KindPrecedence
 pub type OrderPrecedence = precedence.OrderPrecedence
+
+pub type Plan = plan.Plan
+pub type Decision = plan.Decision
+pub type Outcome = plan.Outcome

@@ -1,6 +1,6 @@
 // What rules can ask for, and which request wins when an item can't go both ways.
 
-pub type Action = move_to(Text) | discard
+pub type Action = label(Text) | move_to(Text) | copy_to(Text) | discard
 
 // An action that a rule asked for, with that rule's name and priority.
 internal data Request { rule: Text, priority: Int, action: Action }

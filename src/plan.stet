@@ -1,0 +1,147 @@
+// Reconciles all that the rules asked for into one plan. Only this module can make a Plan.
+
+import unicode
+import ./precedence { Action, Precedence, Request }
+
+// What became of a request. Where a case holds text, it's the name of the rule responsible.
+pub type Outcome =
+  | planned
+  | merged(Text)  // That rule's planned action already has this effect.
+  | already_so  // The item already has this label, or stays in the place that it'd be copied to.
+  | overruled(Text)  // That rule's move or discard won the clash.
+  | nothing_to_label(Text)  // That rule discarded the item, and no copy is made.
+
+pub data Decision { rule: Text, action: Action, outcome: Outcome }
+
+// What to do with one item: deliver it to each of its `destinations`, with `labels` added.
+pub type Plan {
+  // Where the item itself goes, or none if it's discarded.
+  pub readonly home: Text?,
+  pub readonly copies: List<Text>,
+  // The labels to add, to the item and to its copies.
+  pub readonly labels: List<Text>,
+  // One for each action that was asked for, in the order that the rules ran.
+  pub readonly decisions: List<Decision>,
+}
+  // No place gets the item twice.
+  claim every i, place in @copies {
+    @home != place and every j in 0..i { @copies[j] != place }
+  }
+
+// Every place that gets the item: its home, and then those of its copies.
+pub fn Plan.destinations(self) -> List<Text> {
+  claim every i, place in result {
+    every j in 0..i { result[j] != place }
+  }
+
+  claim every place: Text { result.has(place) == (@home == place or @copies.has(place)) }
+
+  var places = copy @copies
+  if @home is some(home) { places.insert(0, home) }
+  places
+}
+
+// `old_labels` has the `unicode.name_key` of each label that the item arrived with.
+internal fn reconcile(
+  requests: [Request],
+  default_place: Str,
+  precedence: Precedence,
+  old_labels: Set<Text>,
+) -> Plan {
+  // Each request gets one decision, under the name of its rule.
+  claim result.decisions.size == requests.size
+  claim every at, decision in result.decisions {
+    decision.rule == requests[at].rule and decision.action == requests[at].action
+  }
+
+  // The move or discard that survives is the one with precedence.
+  claim every at, decision in result.decisions {
+    if decision.action is :move_to(_) | :discard {
+      (decision.outcome is :planned) == precedence.is_winner(requests, at)
+    }
+  }
+
+  claim result.does_what_is_planned() and result.does_only_what_is_planned(default_place)
+
+  // No copy is lost.
+  claim every request in requests {
+    if request.action is :copy_to(place) { result.home == place or result.copies.has(place) }
+  }
+
+  winner = precedence.find_winner(requests)
+  home = home_after(requests, winner, default_place)
+  home_rule: Str? = if winner is some(at) { requests[at].rule } else { none }
+  lands_nowhere = home is none and not requests.any(request => request.action is :copy_to(_))
+
+  var copies = Additions {}, labels = Additions {}, decisions = List<Decision>()
+  for at, request in requests {
+    invariant every place, _ in copies.rule_by_key { copies.names.has(place) }
+
+    outcome: Outcome = match request.action {
+      :move_to(_) | :discard =>
+        clash_outcome(requests, at, winner else panic("some move or discard always wins"))
+      :copy_to(place) if home != place => copies.add(place, place, request.rule)
+      :copy_to(_) => if home_rule is some(rule) { :merged(rule) } else { :already_so }
+      :label(_) if lands_nowhere and home_rule is some(rule) => :nothing_to_label(rule)
+      :label(label) => {
+        key = unicode.name_key(label)
+        if old_labels.has(key) { :already_so } else { labels.add(key, label, request.rule) }
+      }
+    }
+
+    decisions.push(Decision { rule: request.rule, action: request.action, outcome })
+  }
+
+  Plan { home, copies: copies.names, labels: labels.names, decisions }
+}
+
+fn home_after(requests: [Request], winner: Size?, default_place: Str) -> Text? {
+  at = winner else return default_place
+  if requests[at].action is :move_to(place) { place } else { none }
+}
+
+fn clash_outcome(requests: [Request], at: Size, winner: Size) -> Outcome {
+  if at == winner { return :planned }
+  best = requests[winner]
+  if requests[at].action == best.action { :merged(best.rule) } else { :overruled(best.rule) }
+}
+
+// The copies or the labels so far, and the rule that first asked for each.
+type Additions { names: List<Text> = [], rule_by_key: Map<Text, Text> = Map() }
+
+fn Additions.add(edit self, key: Str, name: Str, rule: Str) -> Outcome {
+  if @rule_by_key.get(key) is some(first_rule) { return :merged(first_rule) }
+  @rule_by_key[key] = rule
+  @names.push(name)
+  :planned
+}
+
+// The claims are written in terms of these definitions.
+
+pub spec fn Plan.does_what_is_planned(self) -> Bool {
+  every decision in @decisions {
+    if decision.outcome is :planned {
+      match decision.action {
+        :label(label) => @labels.has(label)
+        :move_to(place) => @home == place
+        :copy_to(place) => @copies.has(place)
+        :discard => @home is none
+      }
+    }
+  }
+}
+
+pub spec fn Plan.does_only_what_is_planned(self, default_place: Str) -> Bool {
+  is_home_explained = match @home {
+    some(place) => place == default_place or is_planned(@decisions, :move_to(place))
+    none => is_planned(@decisions, :discard)
+  }
+
+  is_home_explained
+    and (every place in @copies { is_planned(@decisions, :copy_to(place)) })
+    and (every label in @labels { is_planned(@decisions, :label(label)) })
+}
+
+spec fn is_planned(decisions: [Decision], action: Action) -> Bool {
+  any decision in decisions { decision.outcome is :planned and decision.action == action }
+}
