@@ -3,8 +3,13 @@
 
 pub module
 
+import ./src/conditions
 import ./src/plan
 import ./src/precedence
+
+pub type Item = conditions.Item
+pub type Condition = conditions.Condition
+pub type FieldTest = conditions.FieldTest
 
 pub type Action = precedence.Action
 pub type Precedence = precedence.Precedence
