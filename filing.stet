@@ -4,8 +4,16 @@
 pub module
 
 import ./src/conditions
+import ./src/filer
 import ./src/plan
 import ./src/precedence
+import ./src/rules
+
+pub type Filer = filer.Filer
+pub type RuleSet = filer.RuleSet
+pub type Rule = rules.Rule
+pub type Step = rules.Step
+pub type Branch = rules.Branch
 
 pub type Item = conditions.Item
 pub type Condition = conditions.Condition
@@ -19,3 +27,5 @@ pub type OrderPrecedence = precedence.OrderPrecedence
 pub type Plan = plan.Plan
 pub type Decision = plan.Decision
 pub type Outcome = plan.Outcome
+pub type Failure = rules.Failure
+pub type Cause = rules.Cause

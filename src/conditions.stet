@@ -56,28 +56,35 @@ fn fold(text: Str) -> Text {
   unicode.nfc(unicode.fold_simple(unicode.nfd(text)))
 }
 
-// Puts the condition's names and text in the form that Facts has, once for all items, and records
-// the fields that it tests.
-internal fn Condition.prepare(edit self, edit tested_fields: Set<Text>) {
-  match edit self {
-    :always => {}
-    :all_of(parts) | :any_of(parts) | :none_of(parts) => for edit part in parts {
-      part.prepare(edit tested_fields)
-    }
-    :has_label(label) => label = unicode.name_key(label)
+// Returns the condition with its names and text in the form that Facts has, so that this is done
+// once for all items. It also records the fields that the condition tests.
+internal fn Condition.prepared(self, edit tested_fields: Set<Text>) -> Condition {
+  match self {
+    :always => :always
+    :all_of(parts) => :all_of(prepared_parts(parts, edit tested_fields))
+    :any_of(parts) => :any_of(prepared_parts(parts, edit tested_fields))
+    :none_of(parts) => :none_of(prepared_parts(parts, edit tested_fields))
+    :has_label(label) => :has_label(unicode.name_key(label))
     :field(name, field_test) => {
-      name = unicode.name_key(name)
-      tested_fields.add(name)
-      field_test.prepare()
+      key = unicode.name_key(name)
+      tested_fields.add(key)
+      :field(key, field_test.prepared())
     }
   }
 }
 
-fn FieldTest.prepare(edit self) {
-  match edit self {
-    :equals(text) | :contains(text) | :starts_with(text) | :ends_with(text) | :matches(text) =>
-      text = fold(text)
-    :exists | :below(_) | :at_most(_) | :at_least(_) | :above(_) => {}
+fn prepared_parts(parts: [Condition], edit tested_fields: Set<Text>) -> List<Condition> {
+  parts.map(part => part.prepared(edit tested_fields))
+}
+
+fn FieldTest.prepared(self) -> FieldTest {
+  match self {
+    :equals(text) => :equals(fold(text))
+    :contains(text) => :contains(fold(text))
+    :starts_with(text) => :starts_with(fold(text))
+    :ends_with(text) => :ends_with(fold(text))
+    :matches(pattern) => :matches(fold(pattern))
+    :exists | :below(_) | :at_most(_) | :at_least(_) | :above(_) => self
   }
 }
 

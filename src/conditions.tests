@@ -1,7 +1,7 @@
-fn holds_for(take condition: Condition, item: Item) -> Bool {
+fn holds_for(condition: Condition, item: Item) -> Bool {
   var tested_fields = Set<Text>()
-  condition.prepare(edit tested_fields)
-  condition.holds(Facts.of(item, tested_fields))
+  prepared = condition.prepared(edit tested_fields)
+  prepared.holds(Facts.of(item, tested_fields))
 }
 
 fn passes(field_test: FieldTest, value: Str) -> Bool {

@@ -2,6 +2,7 @@
 
 import unicode
 import ./precedence { Action, Precedence, Request }
+import ./rules { Failure }
 
 // What became of a request. Where a case holds text, it's the name of the rule responsible.
 pub type Outcome =
@@ -10,6 +11,7 @@ pub type Outcome =
   | already_so  // The item already has this label, or stays in the place that it'd be copied to.
   | overruled(Text)  // That rule's move or discard won the clash.
   | nothing_to_label(Text)  // That rule discarded the item, and no copy is made.
+  | rolled_back(Text)  // That rule failed.
 
 pub data Decision { rule: Text, action: Action, outcome: Outcome }
 
@@ -22,6 +24,8 @@ pub type Plan {
   pub readonly labels: List<Text>,
   // One for each action that was asked for, in the order that the rules ran.
   pub readonly decisions: List<Decision>,
+  // If a rule failed, the item is simply kept, and this says why.
+  pub readonly failure: Failure?,
 }
   // No place gets the item twice.
   claim every i, place in @copies {
@@ -48,11 +52,7 @@ internal fn reconcile(
   precedence: Precedence,
   old_labels: Set<Text>,
 ) -> Plan {
-  // Each request gets one decision, under the name of its rule.
-  claim result.decisions.size == requests.size
-  claim every at, decision in result.decisions {
-    decision.rule == requests[at].rule and decision.action == requests[at].action
-  }
+  claim result.answers(requests)
 
   // The move or discard that survives is the one with precedence.
   claim every at, decision in result.decisions {
@@ -92,7 +92,18 @@ internal fn reconcile(
     decisions.push(Decision { rule: request.rule, action: request.action, outcome })
   }
 
-  Plan { home, copies: copies.names, labels: labels.names, decisions }
+  Plan { home, copies: copies.names, labels: labels.names, decisions, failure: none }
+}
+
+// Cancels all that was asked for, even by the rules that had already finished.
+internal fn keep_after_failure(requests: [Request], default_place: Str, failure: Failure) -> Plan {
+  decisions = requests.map(request => Decision {
+    rule: request.rule,
+    action: request.action,
+    outcome: :rolled_back(failure.rule),
+  })
+
+  Plan { home: default_place, copies: [], labels: [], decisions, failure }
 }
 
 fn home_after(requests: [Request], winner: Size?, default_place: Str) -> Text? {
@@ -117,6 +128,13 @@ fn Additions.add(edit self, key: Str, name: Str, rule: Str) -> Outcome {
 }
 
 // The claims are written in terms of these definitions.
+
+// Each request has one decision, under the name of its rule.
+internal spec fn Plan.answers(self, requests: [Request]) -> Bool {
+  @decisions.size == requests.size and every at, decision in @decisions {
+    decision.rule == requests[at].rule and decision.action == requests[at].action
+  }
+}
 
 pub spec fn Plan.does_what_is_planned(self) -> Bool {
   every decision in @decisions {

@@ -1,0 +1,57 @@
+// Turns a set of rules into a Filer, which plans what to do with items.
+
+import ./conditions { Facts, Item }
+import ./plan { Plan, keep_after_failure, reconcile }
+import ./precedence { Precedence }
+import ./rules { Rule, run_rules }
+
+pub data RuleSet { default_place: Text, rules: List<Rule>, precedence: Precedence = Precedence {} }
+
+// A rule set that's ready to run. Make one, and use it for any number of items.
+pub type Filer {
+  pub readonly default_place: Text,
+  rules: List<Rule>,
+  precedence: Precedence,
+  tested_fields: Set<Text>,
+}
+
+pub fn Filer.new(rule_set: RuleSet) -> Filer {
+  claim terminates
+
+  var tested_fields = Set<Text>()
+  rules = rule_set.rules.map(rule => rule.prepared(edit tested_fields))
+  Filer {
+    default_place: rule_set.default_place,
+    rules,
+    precedence: rule_set.precedence,
+    tested_fields,
+  }
+}
+
+// Runs the rules over the item, and returns what to do with it. If a rule fails, the plan is to
+// keep the item as it is, and its `failure` says why.
+pub fn Filer.plan(self, item: Item) -> Plan {
+  claim terminates
+  claim result.does_what_is_planned() and result.does_only_what_is_planned(@default_place)
+
+  // The harm: an item vanishes, though no discard survived.
+  claim result.home is not none or any decision in result.decisions {
+    decision.action is :discard and decision.outcome is :planned
+  }
+
+  // Nothing that the rules asked for is missing from the plan.
+  claim every run_rules returned run { result.answers(run.requests) }
+
+  claim (result.failure is not none) == (Rule.run failed _)
+  claim if result.failure is not none {
+    result.home == @default_place and result.copies.is_empty() and result.labels.is_empty()
+  }
+
+  facts = Facts.of(item, @tested_fields)
+  run = run_rules(@rules, facts)
+  if run.failure is some(failure) {
+    return keep_after_failure(run.requests, @default_place, failure)
+  }
+
+  reconcile(run.requests, @default_place, @precedence, facts.labels)
+}
