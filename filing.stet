@@ -8,12 +8,15 @@ import ./src/filer
 import ./src/plan
 import ./src/precedence
 import ./src/rules
+import ./src/validation
 
 pub type Filer = filer.Filer
 pub type RuleSet = filer.RuleSet
 pub type Rule = rules.Rule
 pub type Step = rules.Step
 pub type Branch = rules.Branch
+pub type InvalidRules = validation.InvalidRules
+pub type Mistake = validation.Mistake
 
 pub type Item = conditions.Item
 pub type Condition = conditions.Condition

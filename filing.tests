@@ -60,3 +60,9 @@ test "a rule that aborts partway loses its own earlier steps" {
   expect plan.destinations() == ["Inbox"] and plan.labels.is_empty() and plan.decisions.size == 2
   expect plan.failure.map(failure => "{failure}") == `rule "r" failed: needs a person`
 }
+
+expect plan_with([rule("twin", []), rule("twin", [])]) fails :in_rule(
+  1,
+  "twin",
+  :repeated_rule_name,
+)

@@ -4,6 +4,7 @@ import ./conditions { Facts, Item }
 import ./plan { Plan, keep_after_failure, reconcile }
 import ./precedence { Precedence }
 import ./rules { Rule, run_rules }
+import ./validation { InvalidRules, validate }
 
 pub data RuleSet { default_place: Text, rules: List<Rule>, precedence: Precedence = Precedence {} }
 
@@ -15,9 +16,11 @@ pub type Filer {
   tested_fields: Set<Text>,
 }
 
-pub fn Filer.new(rule_set: RuleSet) -> Filer {
+// Checks every rule, including branches that may never run, before any item is at stake.
+pub fn Filer.new(rule_set: RuleSet) -> Filer fails InvalidRules {
   claim terminates
 
+  validate(rule_set.default_place, rule_set.rules)
   var tested_fields = Set<Text>()
   rules = rule_set.rules.map(rule => rule.prepared(edit tested_fields))
   Filer {
