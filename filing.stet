@@ -7,6 +7,7 @@ import ./src/conditions
 import ./src/filer
 import ./src/plan
 import ./src/precedence
+import ./src/preview
 import ./src/rules
 import ./src/validation
 
@@ -32,3 +33,6 @@ pub type Decision = plan.Decision
 pub type Outcome = plan.Outcome
 pub type Failure = rules.Failure
 pub type Cause = rules.Cause
+
+pub type Preview = preview.Preview
+pub type RepeatedId = preview.RepeatedId

@@ -38,7 +38,7 @@ pub fn Plan.destinations(self) -> List<Text> {
     every j in 0..i { result[j] != place }
   }
 
-  claim every place: Text { result.has(place) == (@home == place or @copies.has(place)) }
+  claim every place: Text { result.has(place) == @delivers_to(place) }
 
   var places = copy @copies
   if @home is some(home) { places.insert(0, home) }
@@ -65,7 +65,7 @@ internal fn reconcile(
 
   // No copy is lost.
   claim every request in requests {
-    if request.action is :copy_to(place) { result.home == place or result.copies.has(place) }
+    if request.action is :copy_to(place) { result.delivers_to(place) }
   }
 
   winner = precedence.find_winner(requests)
@@ -128,6 +128,8 @@ fn Additions.add(edit self, key: Str, name: Str, rule: Str) -> Outcome {
 }
 
 // The claims are written in terms of these definitions.
+
+pub spec fn Plan.delivers_to(self, place: Text) -> Bool { @home == place or @copies.has(place) }
 
 // Each request has one decision, under the name of its rule.
 internal spec fn Plan.answers(self, requests: [Request]) -> Bool {
