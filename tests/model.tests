@@ -1,0 +1,247 @@
+// Compares the package, as a user sees it, with a slow and plain model of the spec. The rules are
+// drawn from a few names, so that they often clash and repeat each other.
+
+import filing {
+  Action, Branch, Condition, Decision, Failure, FieldTest, Filer, Item, Outcome, Precedence,
+  Preview, Rule, RuleSet, Step,
+}
+import random { Rng }
+
+test "plans and previews agree with the model" (seed: u64, precedence: Precedence) {
+  var rng = random.new(seed)
+  rules = List.filled_by(rng.below(7), at => Rule {
+    name: "r{at}",
+    when: draw_condition(edit rng, 2),
+    then: draw_steps(edit rng, 2),
+    priority: rng.below(3) - 1,
+  })
+
+  rule_set = RuleSet { default_place: "Inbox", rules, precedence }
+  items = List.filled_by(8, at => draw_item(edit rng, "item {at}"))
+  preview = Preview.new(Filer.new(rule_set), items)
+  for item in items {
+    plan = preview.plans.get(item.id) else panic("every item has a plan")
+    model = model_plan(rule_set, item)
+    expect plan.decisions == model.decisions and plan.failure == model.failure
+    expect plan.home == model.home and plan.copies == model.copies and plan.labels == model.labels
+    expect preview.discarded().has(item.id) == (model.home is none)
+    expect preview.failed().has(item.id) == (model.failure is not none)
+  }
+
+  for place in places {
+    landing = items.filter(item => {
+      model = model_plan(rule_set, item)
+      model.home == place or model.copies.has(place)
+    })
+
+    expect preview.places.get(place)
+      == if landing.is_empty() { none } else { landing.map(item => item.id) }
+  }
+}
+
+// The model.
+
+data Asked { rule: Text, priority: Int, action: Action }
+
+data ModelPlan {
+  home: Text?,
+  copies: List<Text> = [],
+  labels: List<Text> = [],
+  decisions: List<Decision> = [],
+  failure: Failure? = none,
+}
+
+data Stopped { failure: Failure? }
+
+fn model_plan(rule_set: RuleSet, item: Item) -> ModelPlan {
+  var asked = List<Asked>(), failure: Failure? = none
+  for rule in rule_set.rules {
+    whole_rule = Step.first_match([Branch { when: rule.when, then: rule.then }])
+    model_step(whole_rule, rule, item, edit asked) catch stopped {
+      failure = stopped.failure
+      break
+    }
+  }
+
+  failed = failure else return model_reconcile(asked, rule_set.precedence, item)
+  decisions = asked.map(one => Decision {
+    rule: one.rule,
+    action: one.action,
+    outcome: :rolled_back(failed.rule),
+  })
+
+  ModelPlan { home: "Inbox", decisions, failure }
+}
+
+fn model_step(step: Step, rule: Rule, item: Item, edit asked: List<Asked>) fails Stopped {
+  action: Action = match step {
+    :label(label) => :label(label)
+    :move_to(place) => :move_to(place)
+    :copy_to(place) => :copy_to(place)
+    :discard => :discard
+    :stop => fail Stopped { failure: none }
+    :abort(reason) => fail Stopped { failure: Failure { rule: rule.name, cause: :aborted(reason) } }
+    :first_match([]) => return
+    :first_match(branches) => {
+      holds = model_holds(branches[0].when, rule, item, asked)
+      next: List<Step> = if holds { branches[0].then } else { [:first_match(copy branches[1..])] }
+      for one in next { model_step(one, rule, item, edit asked) }
+      return
+    }
+  }
+
+  asked.push(Asked { rule: rule.name, priority: rule.priority, action })
+}
+
+fn model_holds(condition: Condition, rule: Rule, item: Item, asked: [Asked]) -> Bool fails Stopped {
+  match condition {
+    :always | :all_of([]) => true
+    :any_of([]) => false
+    :all_of(parts) => model_holds(parts[0], rule, item, asked)
+      and model_holds(:all_of(copy parts[1..]), rule, item, asked)
+    :any_of(parts) => model_holds(parts[0], rule, item, asked)
+      or model_holds(:any_of(copy parts[1..]), rule, item, asked)
+    :none_of(parts) => not model_holds(:any_of(parts), rule, item, asked)
+    :has_label(label) =>
+      item.labels.any(one => same(one, label)) or asked.any(one => adds_label(one.action, label))
+    :field(name, field_test) => {
+      values = item.fields.filter(field => same(field.0, name)).map(field => field.1.lower_ascii())
+      is_numeric = field_test is :below(_) | :at_most(_) | :at_least(_) | :above(_)
+      if is_numeric and values.any(value => value.to_int() is none) {
+        fail Stopped {
+          failure: Failure { rule: rule.name, cause: :not_a_number(name.lower_ascii()) },
+        }
+      }
+
+      values.any(value => model_passes(field_test, value))
+    }
+  }
+}
+
+fn model_passes(field_test: FieldTest, value: Str) -> Bool {
+  match field_test {
+    :exists => true
+    :equals(text) | :matches(text) => same(value, text)  // No pattern here has a wildcard.
+    :contains(text) => value.contains(text.lower_ascii())
+    :starts_with(text) => value.starts_with(text.lower_ascii())
+    :ends_with(text) => value.ends_with(text.lower_ascii())
+    :below(limit) => value.to_int() is some(n) and F64(n) < limit
+    :at_most(limit) => value.to_int() is some(n) and F64(n) <= limit
+    :at_least(limit) => value.to_int() is some(n) and F64(n) >= limit
+    :above(limit) => value.to_int() is some(n) and F64(n) > limit
+  }
+}
+
+fn model_reconcile(asked: [Asked], precedence: Precedence, item: Item) -> ModelPlan {
+  // The sorts are stable, so the last one counts most.
+  var ranked =
+    List.filled_by(asked.size, at => at).filter(at => asked[at].action is :move_to(_) | :discard)
+  if precedence.order is :later_wins { ranked.reverse() }
+  if precedence.kind is :move_wins { ranked.sort_by(at => asked[at].action is :discard) }
+  if precedence.kind is :discard_wins { ranked.sort_by(at => asked[at].action is :move_to(_)) }
+  ranked.sort_by(at => -asked[at].priority)
+
+  var plan = ModelPlan { home: "Inbox" }
+  winner = ranked.first().map(at => asked[at])
+  if winner is some(best) {
+    plan.home = if best.action is :move_to(place) { place } else { none }
+  }
+
+  has_copy = asked.any(one => one.action is :copy_to(_))
+
+  for at, this in asked {
+    outcome: Outcome = match (this.action, winner) {
+      _ if ranked.first() == at => :planned
+      (:move_to(_) | :discard, some(best)) => if best.action == this.action {
+        :merged(best.rule)
+      } else {
+        :overruled(best.rule)
+      }
+      (:copy_to("Inbox"), none) => :already_so
+      (:copy_to(place), some(best)) if best.action == :move_to(place) => :merged(best.rule)
+      (:label(_), some(best)) if best.action is :discard and not has_copy =>
+        :nothing_to_label(best.rule)
+      (:label(label), _) if item.labels.any(one => same(one, label)) => :already_so
+      else => if asked[..at].first_where(one => repeats(this.action, one.action)) is some(first) {
+        :merged(first.rule)
+      } else {
+        :planned
+      }
+    }
+
+    if outcome is :planned and this.action is :copy_to(place) { plan.copies.push(place) }
+    if outcome is :planned and this.action is :label(label) { plan.labels.push(label) }
+    plan.decisions.push(Decision { rule: this.rule, action: this.action, outcome })
+  }
+
+  plan
+}
+
+fn same(a: Str, b: Str) -> Bool { a.lower_ascii() == b.lower_ascii() }
+fn adds_label(action: Action, label: Str) -> Bool { action is :label(added) and same(added, label) }
+fn repeats(a: Action, b: Action) -> Bool { a == b or (a is :label(label) and adds_label(b, label)) }
+
+// Drawing rules and items.
+
+const places: List<Text> = ["Inbox", "Bills", "Backup"]
+const labels: List<Text> = ["red", "RED", "green", "blue"]
+const field_names: List<Text> = ["from", "From", "size"]
+const field_values: List<Text> = ["1", "2", "3", "12", "21", "a", "A1", "1a"]
+
+fn draw(edit rng: Rng, choices: [Text]) -> Text { choices[rng.below(choices.size)] }
+
+fn draw_item(edit rng: Rng, id: Str) -> Item {
+  fields =
+    List.filled_by(rng.below(4), _ => (draw(edit rng, field_names), draw(edit rng, field_values)))
+  Item { id, fields, labels: List.filled_by(rng.below(2), _ => draw(edit rng, labels)) }
+}
+
+fn draw_condition(edit rng: Rng, depth: Int) -> Condition {
+  kind = rng.below(if depth == 0 { 5 } else { 8 })
+  parts = List.filled_by(
+    if kind < 5 { 0 } else { 1 + rng.below(3) },
+    _ => draw_condition(edit rng, depth - 1),
+  )
+  match kind {
+    0 | 1 => :always
+    2 => :has_label(draw(edit rng, labels))
+    3 | 4 => :field(draw(edit rng, field_names), draw_field_test(edit rng))
+    5 => :all_of(parts)
+    6 => :any_of(parts)
+    else => :none_of(parts)
+  }
+}
+
+fn draw_field_test(edit rng: Rng) -> FieldTest {
+  text = draw(edit rng, field_values)
+  limit = F64(1 + rng.below(3))
+  tests: List<FieldTest> = [
+    :exists,
+    :equals(text),
+    :contains(text),
+    :starts_with(text),
+    :ends_with(text),
+    :matches(text),
+    :below(limit),
+    :at_most(limit),
+    :at_least(limit),
+    :above(limit),
+  ]
+
+  tests[rng.below(tests.size)]
+}
+
+fn draw_steps(edit rng: Rng, depth: Int) -> List<Step> {
+  List.filled_by(rng.below(5), _ => match rng.below(if depth == 0 { 34 } else { 40 }) {
+    0 => Step.abort("no")
+    1 => Step.stop
+    2..=11 => Step.label(draw(edit rng, labels))
+    12..=19 => Step.move_to(draw(edit rng, places))
+    20..=27 => Step.copy_to(draw(edit rng, places))
+    28..=33 => Step.discard
+    else => Step.first_match(List.filled_by(rng.below(4), _ => Branch {
+      when: draw_condition(edit rng, 1),
+      then: draw_steps(edit rng, depth - 1),
+    }))
+  })
+}
