@@ -1,5 +1,6 @@
 // Turns a set of rules into a Filer, which plans what to do with items.
 
+import json { Json }
 import ./conditions { Facts, Item }
 import ./plan { Plan, keep_after_failure, reconcile }
 import ./precedence { Precedence }
@@ -7,6 +8,15 @@ import ./rules { Rule, run_rules }
 import ./validation { InvalidRules, validate }
 
 pub data RuleSet { default_place: Text, rules: List<Rule>, precedence: Precedence = Precedence {} }
+
+RuleSet is Json
+
+// Unknown members are refused, since a misspelled "priority" would otherwise change who wins.
+pub fn RuleSet.from_json(text: Str) -> RuleSet fails json.Error {
+  json.decode_strict<RuleSet>(text)
+}
+
+pub fn RuleSet.to_json(self) -> Text fails TooDeep { json.encode_deep(self) }
 
 // A rule set that's ready to run. Make one, and use it for any number of items.
 pub type Filer {
