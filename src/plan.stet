@@ -15,6 +15,21 @@ pub type Outcome =
 
 pub data Decision { rule: Text, action: Action, outcome: Outcome }
 
+Decision is Shown {
+  fn text(self) -> Text {
+    verdict = match @outcome {
+      :planned => "planned"
+      :merged(rule) => "merged with \"{rule}\""
+      :already_so => "not needed"
+      :overruled(rule) => "canceled, overruled by \"{rule}\""
+      :nothing_to_label(rule) => "canceled, since \"{rule}\" discards the item"
+      :rolled_back(rule) => "canceled, since \"{rule}\" failed"
+    }
+
+    "{@action} (rule \"{@rule}\"): {verdict}"
+  }
+}
+
 // What to do with one item: deliver it to each of its `destinations`, with `labels` added.
 pub type Plan {
   // Where the item itself goes, or none if it's discarded.

@@ -53,3 +53,10 @@ test "a discard cancels labels, unless a copy is there to carry them" {
   copied = plan_for([:label("a"), :discard, :copy_to("Backup")])
   expect copied.home is none and copied.destinations() == ["Backup"] and copied.labels == ["a"]
 }
+
+test "a decision says in words what became of its action" {
+  expect "{plan_for([:label("old")]).decisions[0]}" == `label old (rule "r0"): not needed`
+
+  canceled = plan_for([:label("a"), :discard]).decisions[0]
+  expect "{canceled}" == `label a (rule "r0"): canceled, since "r1" discards the item`
+}

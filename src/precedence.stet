@@ -2,6 +2,17 @@
 
 pub type Action = label(Text) | move_to(Text) | copy_to(Text) | discard
 
+Action is Shown {
+  fn text(self) -> Text {
+    match self {
+      :label(label) => "label {label}"
+      :move_to(place) => "move to {place}"
+      :copy_to(place) => "copy to {place}"
+      :discard => "discard"
+    }
+  }
+}
+
 // An action that a rule asked for, with that rule's name and priority.
 internal data Request { rule: Text, priority: Int, action: Action }
 
