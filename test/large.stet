@@ -1,0 +1,74 @@
+// Runs large inputs through the package, checks the answers and prints how long each took.
+
+import filing { Branch, Condition, Filer, Item, Preview, Rule, RuleSet, Step }
+
+fn filer_with(take rules: List<Rule>) -> Filer {
+  Filer.new(RuleSet { default_place: "Inbox", rules })
+}
+
+fn large_batch() -> Bool {
+  filer = filer_with(List.filled_by(200, n => Rule {
+    name: "team {n}",
+    when: :all_of([:field("from", :ends_with("@team{n}.example")), :field("size", :above(0.0))]),
+    then: [:label("team"), :move_to("Team {n}"), :copy_to("Backup")],
+  }))
+
+  items = List.filled_by(100_000, n => Item {
+    id: "{n}",
+    fields: [("From", "Ann@Team{n % 250}.example"), ("Subject", "Report {n}"), ("Size", "1200")],
+  })
+
+  places = Preview.new(filer, items).places
+  places.size == 202
+    and places.get("Backup")?.size == 80_000
+    and places.get("Inbox")?.size == 20_000
+}
+
+// Each rule only runs because of the label that the one before it added.
+fn long_chain() -> Bool {
+  filer = filer_with(List.filled_by(100_000, n => Rule {
+    name: "rule {n}",
+    when: :has_label("{n}"),
+    then: [:label("{n + 1}"), :move_to("{n}"), :copy_to("{n}")],
+    priority: n,
+  }))
+
+  plan = filer.plan(Item { id: "1", labels: ["0"] })
+  plan.home == "99999" and plan.destinations().size == 100_000 and plan.decisions.size == 300_000
+}
+
+fn deep_nesting() -> Bool {
+  var when = Condition.always, step = Step.move_to("Deep")
+  for _ in 0..10_000 {
+    when = :none_of([when])
+    step = :first_match([Branch { when: :always, then: [step] }])
+  }
+
+  filer_with([Rule { name: "deep", when, then: [step] }]).plan(Item { id: "1" }).home == "Deep"
+}
+
+fn large_field() -> Bool {
+  rule = Rule {
+    name: "find",
+    when: :field("body", :matches("*é*é*é*END")),
+    then: [:move_to("Found")],
+  }
+
+  item = Item { id: "1", fields: [("body", "Café ".repeat(2_000_000) + "end")] }
+  filer_with([rule]).plan(item).home == "Found"
+}
+
+data WrongAnswer { name: Text }
+
+fn check_case<E>(name: Str, is_right: fn() -> Bool fails E) {
+  start = Clock.monotonic()
+  if not is_right() { fail WrongAnswer { name } }
+  Console.print("{name}: {Clock.monotonic() - start}")
+}
+
+fn main() {
+  check_case("100,000 items under 200 rules", () => large_batch())
+  check_case("100,000 rules that all apply", () => long_chain())
+  check_case("10,000 levels of nesting", () => deep_nesting())
+  check_case("a field of 12 MB", () => large_field())
+}
