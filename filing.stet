@@ -3,6 +3,8 @@
 
 pub module
 
+must only panic explicitly
+
 import ./src/conditions
 import ./src/filer
 import ./src/plan

@@ -29,6 +29,9 @@ pub type Filer {
 // Checks every rule, including branches that may never run, before any item is at stake.
 pub fn Filer.new(rule_set: RuleSet) -> Filer fails InvalidRules {
   claim terminates
+  claim if succeeds {
+    result.default_place == rule_set.default_place and result.precedence == rule_set.precedence
+  }
 
   validate(rule_set.default_place, rule_set.rules)
   var tested_fields = Set<Text>()
@@ -55,6 +58,13 @@ pub fn Filer.plan(self, item: Item) -> Plan {
   // Nothing that the rules asked for is missing from the plan.
   claim every run_rules returned run { result.answers(run.requests) }
 
+  claim every run_rules returned run {
+    if result.failure is none {
+      result.follows(@precedence, run.requests) and result.loses_no_copy(run.requests)
+    }
+  }
+
+  // If a rule fails, the item is simply kept.
   claim (result.failure is not none) == (Rule.run failed _)
   claim if result.failure is not none {
     result.home == @default_place and result.copies.is_empty() and result.labels.is_empty()

@@ -67,21 +67,9 @@ internal fn reconcile(
   precedence: Precedence,
   old_labels: Set<Text>,
 ) -> Plan {
-  claim result.answers(requests)
-
-  // The move or discard that survives is the one with precedence.
-  claim every at, decision in result.decisions {
-    if decision.action is :move_to(_) | :discard {
-      (decision.outcome is :planned) == precedence.is_winner(requests, at)
-    }
-  }
-
+  claim result.answers(requests) and result.follows(precedence, requests)
   claim result.does_what_is_planned() and result.does_only_what_is_planned(default_place)
-
-  // No copy is lost.
-  claim every request in requests {
-    if request.action is :copy_to(place) { result.delivers_to(place) }
-  }
+  claim result.loses_no_copy(requests)
 
   winner = precedence.find_winner(requests)
   home = home_after(requests, winner, default_place)
@@ -122,11 +110,15 @@ internal fn keep_after_failure(requests: [Request], default_place: Str, failure:
 }
 
 fn home_after(requests: [Request], winner: Size?, default_place: Str) -> Text? {
+  proved require if winner is some(at) { at < requests.size }
+
   at = winner else return default_place
   if requests[at].action is :move_to(place) { place } else { none }
 }
 
 fn clash_outcome(requests: [Request], at: Size, winner: Size) -> Outcome {
+  proved require at < requests.size and winner < requests.size
+
   if at == winner { return :planned }
   best = requests[winner]
   if requests[at].action == best.action { :merged(best.rule) } else { :overruled(best.rule) }
@@ -150,6 +142,21 @@ pub spec fn Plan.delivers_to(self, place: Text) -> Bool { @home == place or @cop
 internal spec fn Plan.answers(self, requests: [Request]) -> Bool {
   @decisions.size == requests.size and every at, decision in @decisions {
     decision.rule == requests[at].rule and decision.action == requests[at].action
+  }
+}
+
+// The move or discard that survives is the one with precedence.
+internal spec fn Plan.follows(self, precedence: Precedence, requests: [Request]) -> Bool {
+  every at, decision in @decisions {
+    if decision.action is :move_to(_) | :discard {
+      (decision.outcome is :planned) == precedence.is_winner(requests, at)
+    }
+  }
+}
+
+internal spec fn Plan.loses_no_copy(self, requests: [Request]) -> Bool {
+  every request in requests {
+    if request.action is :copy_to(place) { @delivers_to(place) }
   }
 }
 
