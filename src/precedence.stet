@@ -34,6 +34,8 @@ internal fn Precedence.find_winner(self, requests: [Request]) -> Size? {
   for at, request in requests {
     invariant (best is none)
       == every earlier in requests[..at] { not earlier.action.decides_home() }
+
+    // Precedence is a total order, so a request that beats the leader beats all before it.
     invariant if best is some(winner) { @is_winner(requests[..at], winner) }
 
     if not request.action.decides_home() { continue }
