@@ -21,3 +21,18 @@ SPEC.md is a short brief. These are the readings that the package takes.
 5. Every action that my rules asked for is in the plan, as planned or canceled, with its rule's name.
 6. Rules run in my order: a later rule sees earlier labels, and nothing runs after a stop.
 7. The preview shows exactly what the items' own plans would do.
+
+## Other rules that a user would notice
+- A move that loses a clash delivers nothing. It doesn't become a copy.
+- Priority only settles clashes. A stop in an earlier rule still skips a rule of higher priority.
+- Within one rule, the order of its steps settles a clash as the order of rules does.
+- A copy to the default place is made if the item is moved away or discarded, and else isn't needed.
+- Labels are canceled if the item is discarded and no copy is made.
+- A label keeps its first spelling, and one that the item already has isn't added again.
+- Names ignore whitespace at their ends, and values don't, unless they're read as numbers. Accents
+  count, but how they're encoded doesn't.
+- Numbers are 64-bit floats, exact to 15 digits. "1,000", "12 kB", "nan" and "" aren't numbers. One
+  such value in a repeated field fails the rule, even if another value passes.
+- A failure names a field in lower case, and never quotes the item's value.
+- `:any_of([])` is allowed and is false, so that a block list can be empty.
+- JSON is read and written only to the 100 levels that Stet's JSON library allows.
