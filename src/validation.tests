@@ -59,3 +59,101 @@ test "a refusal says which rule to mend" {
   refusal = InvalidRules.in_rule(1, "b", :place_spelled_two_ways("Bills", "bills"))
   expect "{refusal}" == `rules[1] ("b") spells the place "Bills" as "bills"`
 }
+
+// The condition itself, and the condition as the first and the last part of each kind of group.
+fn in_each_group(condition: Condition) -> List<Condition> {
+  var found: List<Condition> = [condition]
+  orders: List<List<Condition>> = [[condition, :always], [:always, condition]]
+  for parts in orders {
+    found.extend([:all_of(parts), :any_of(parts), :none_of(parts)])
+  }
+
+  found
+}
+
+// The branch itself, and the branch as the first and the last of an outer one's.
+fn in_each_branch(branch: Branch) -> List<Branch> {
+  other = Branch { when: :always, then: [] }
+  [
+    branch,
+    Branch { when: :always, then: [:first_match([branch, other]), :discard] },
+    Branch { when: :always, then: [:stop, :first_match([other, branch])] },
+  ]
+}
+
+// A rule "r" for each position that the condition and the steps can have, down to two levels.
+fn rules_around(when: Condition, then: List<Step>) -> List<Rule> {
+  in_each_group(when)
+    .flat_map(inner => in_each_group(inner))
+    .flat_map(grouped => in_each_branch(Branch { when: grouped, then }))
+    .flat_map(inner => in_each_branch(inner))
+    .map(outer => Rule { name: "r", when: outer.when, then: outer.then })
+}
+
+fn refusal_of(checked: Rule) -> InvalidRules? {
+  validate("Inbox", [rule("before", []), checked, rule("after", [])]) catch e { return e }
+  none
+}
+
+test "a rule that would discard every item by an empty group is refused" {
+  unfinished = Rule { name: "r", when: :all_of([]), then: [:discard] }
+  expect refusal_of(unfinished) == :in_rule(1, "r", :empty_group)
+}
+
+test "a slip in a condition is refused wherever it is" {
+  nan = 0.0 / 0.0
+  slips: List<(Condition, Mistake)> = [
+    (:all_of([]), :empty_group),
+    (:none_of([]), :empty_group),
+    (:has_label("\u{3000}"), :blank_label),
+    (:field("\t", :exists), :blank_field_name),
+    (:field("f", :contains("")), :empty_search_text),
+    (:field("f", :starts_with("")), :empty_search_text),
+    (:field("f", :ends_with("")), :empty_search_text),
+    (:field("f", :below(nan)), :limit_is_nan),
+    (:field("f", :at_most(nan)), :limit_is_nan),
+    (:field("f", :at_least(nan)), :limit_is_nan),
+    (:field("f", :above(nan)), :limit_is_nan),
+  ]
+
+  (slip, mistake) = each(slips)
+  for placed in rules_around(slip, [:discard]) {
+    expect refusal_of(placed) == :in_rule(1, "r", mistake)
+  }
+}
+
+test "a slip in a step is refused wherever it is" {
+  slips: List<(Step, Mistake)> = [
+    (:label(" "), :blank_label),
+    (:move_to("\u{a0}"), :blank_place),
+    (:copy_to(""), :blank_place),
+    (:move_to("inbox"), :place_spelled_two_ways("Inbox", "inbox")),
+    (:copy_to("GRÜN"), :place_spelled_two_ways("Grün", "GRÜN")),
+    (:move_to("Gru\u{308}n"), :place_spelled_two_ways("Grün", "Gru\u{308}n")),
+  ]
+
+  (slip, mistake) = each(slips)
+  for placed in rules_around(:always, [:copy_to("Grün"), slip]) {
+    expect refusal_of(placed) == :in_rule(1, "r", mistake)
+  }
+}
+
+test "a sound condition is accepted wherever it is" {
+  sound = each(
+    Condition.any_of([]),
+    Condition.has_label(" a "),
+    Condition.field("f", :contains(" ")),
+    Condition.field("f", :matches("")),
+    Condition.field("f", :below(F64.infinity())),
+  )
+
+  for placed in rules_around(sound, [:move_to("Grün"), :copy_to("Grün"), :copy_to("Grun")]) {
+    expect refusal_of(placed) is none
+  }
+}
+
+expect validate("Grün", [rule("r", [:copy_to("GRÜN")])]) fails :in_rule(
+  0,
+  "r",
+  :place_spelled_two_ways("Grün", "GRÜN"),
+)
