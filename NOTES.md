@@ -31,6 +31,7 @@ SPEC.md is a short brief. These are the readings that the package takes.
 - A label keeps its first spelling, and one that the item already has isn't added again.
 - Names ignore whitespace at their ends, and values don't, unless they're read as numbers. Accents
   count, but how they're encoded doesn't.
+- "ß" is "ss" in a label or a field's name, and not in a value. Rule names are compared exactly.
 - Numbers are 64-bit floats, exact to 15 digits. "1,000", "12 kB", "nan" and "" aren't numbers. One
   such value in a repeated field fails the rule, even if another value passes.
 - A failure names a field in lower case, and never quotes the item's value.

@@ -136,6 +136,6 @@ fn FieldTest.passes(self, value: Str) -> Bool? {
 }
 
 fn to_number(value: Str) -> F64? {
-  number = try value.trim().to_float()
+  number = try unicode.trim(value).to_float()
   if number.is_finite() { number } else { none }
 }

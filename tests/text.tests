@@ -1,0 +1,113 @@
+// How names and values are compared, as a user sees it. Each name is keyed in several places, and
+// they all have to agree.
+
+import filing { Condition, Failure, FieldTest, Filer, Item, Plan, Rule, RuleSet, Step }
+
+// The spellings in a row are one name, and each row is a different name.
+const names: List<List<Text>> = [
+  ["grün", "GRÜN", "Gru\u{308}n", " grün\t", "\u{a0}GRU\u{308}N\u{3000}"],
+  ["grun", "GRUN "],
+  ["gr ün"],
+  ["Straße", "STRASSE"],
+  ["οδος", "ΟΔΟΣ"],
+]
+
+data Pair { first: Text, second: Text, is_one_name: Bool }
+
+fn pairs() -> List<Pair> {
+  names.flat_map(row => row.flat_map(first => names.flat_map(other => other.map(second => Pair {
+    first,
+    second,
+    is_one_name: row == other,
+  }))))
+}
+
+fn plan_for(item: Item, earlier: List<Step>, when: Condition) -> Plan {
+  rules: List<Rule> = [
+    Rule { name: "earlier", when: :always, then: earlier },
+    Rule { name: "later", when, then: [:move_to("Found")] },
+  ]
+
+  Filer.new(RuleSet { default_place: "Inbox", rules }).plan(item)
+}
+
+fn finds(item: Item, when: Condition) -> Bool { plan_for(item, [], when).home == "Found" }
+
+fn passes(field_test: FieldTest, value: Str) -> Bool {
+  finds(Item { id: "1", fields: [("f", value)] }, :field("f", field_test))
+}
+
+test "a later rule sees an added label, however either spells it" {
+  pair = each(pairs())
+  plan = plan_for(Item { id: "1" }, [:label(pair.first)], :has_label(pair.second))
+  expect (plan.home == "Found") == pair.is_one_name
+}
+
+test "a rule sees the item's own label, however either spells it" {
+  pair = each(pairs())
+  expect finds(Item { id: "1", labels: [pair.first] }, :has_label(pair.second)) == pair.is_one_name
+}
+
+test "a rule finds a field, however either spells its name" {
+  pair = each(pairs())
+  item = Item { id: "1", fields: [(pair.first, "x")] }
+  expect finds(item, :field(pair.second, :equals("x"))) == pair.is_one_name
+}
+
+test "a label isn't added again in another spelling" {
+  pair = each(pairs())
+  added: List<Text> = if pair.is_one_name { [] } else { [pair.second] }
+  twice = plan_for(Item { id: "1" }, [:label(pair.first), :label(pair.second)], :always)
+  expect twice.labels == [pair.first] + added
+
+  had = plan_for(Item { id: "1", labels: [pair.first] }, [:label(pair.second)], :always)
+  expect had.labels == added
+}
+
+test "a value keeps the whitespace at its ends, and so does the text that it's tested with" {
+  space = each(" ", "\t", "\n", "\u{a0}")
+  word = each("tea", "thé")
+  padded = each("{space}{word}", "{word}{space}")
+  expect passes(:equals(padded), padded) and passes(:matches(padded), padded)
+  expect not passes(:equals(word), padded) and not passes(:matches(word), padded)
+  expect passes(:starts_with(word), padded) != passes(:ends_with(word), padded)
+  expect passes(:contains(space), padded) and not passes(:equals(""), space)
+
+  searches: List<FieldTest> = [
+    :equals(padded),
+    :contains(padded),
+    :starts_with(padded),
+    :ends_with(padded),
+    :matches(padded),
+  ]
+  for search in searches { expect not passes(search, word) }
+}
+
+test "every test on text ignores case and the encoding of accents, but not accents" {
+  text = each("grün", "GRÜN", "GRU\u{308}N")
+  search: FieldTest =
+    each(:equals(text), :contains(text), :starts_with(text), :ends_with(text), :matches(text))
+  expect passes(search, "Grün") and passes(search, "gru\u{308}n") and not passes(search, "grun")
+}
+
+test "unlike a name, a value that has ß isn't the same as one that has ss" {
+  expect passes(:equals("STRAẞE"), "Straße") and not passes(:equals("STRASSE"), "Straße")
+}
+
+test "a value that's read as a number may have any whitespace at its ends" {
+  space = each(" ", "\t", "\r\n", "\u{a0}", "\u{3000}")
+  value = "{space}5{space}"
+  expect passes(:at_least(5.0), value) and passes(:at_most(5.0), value)
+}
+
+test "numbers of 15 digits are told apart" {
+  expect passes(:above(999_999_999_999_998.0), "999999999999999")
+  expect not passes(:above(999_999_999_999_999.0), "999999999999999")
+}
+
+test "a failure names the field in lower case, and doesn't quote its value" {
+  item = Item { id: "1", fields: [("Höhe", "secret")] }
+  failure = plan_for(item, [], :field(" HÖHE", :above(1.0))).failure else panic("it's no number")
+  expect failure == Failure { rule: "later", cause: :not_a_number("höhe") }
+  expect "{failure}" == `rule "later" failed: the field "höhe" isn't a number`
+}
