@@ -36,4 +36,6 @@ SPEC.md is a short brief. These are the readings that the package takes.
   such value in a repeated field fails the rule, even if another value passes.
 - A failure names a field in lower case, and never quotes the item's value.
 - `:any_of([])` is allowed and is false, so that a block list can be empty.
-- JSON is read and written only to the 100 levels that Stet's JSON library allows.
+- Rules in JSON nest to the 256 levels that Stet's JSON library allows, where each condition, step
+  and branch is a level. That's 255 groups around a test, or 127 nested `first_match` steps. Deeper
+  rules still run, but `to_json` and `from_json` both refuse them.

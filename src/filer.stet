@@ -16,7 +16,14 @@ pub fn RuleSet.from_json(text: Str) -> RuleSet fails json.Error {
   json.decode_strict<RuleSet>(text)
 }
 
-pub fn RuleSet.to_json(self) -> Text fails TooDeep { json.encode_deep(self) }
+// Fails if the rules nest too deeply to be read back.
+pub fn RuleSet.to_json(self) -> Text fails TooDeep {
+  // Whatever is saved reads back as it was.
+  claim if succeeds { json.is_copy(RuleSet.from_json(result), self) }
+  claim succeeds == json.fits(self)
+
+  json.encode_deep(self)
+}
 
 // A rule set that's ready to run. Make one, and use it for any number of items.
 pub type Filer {
