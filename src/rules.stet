@@ -1,6 +1,5 @@
 // Rules, and running them over an item to collect what they ask for.
 
-import unicode
 import ./conditions { Condition, Facts, NotANumber }
 import ./precedence { Action, Request }
 
@@ -98,7 +97,7 @@ fn run_steps(steps: [Step], edit facts: Facts, edit actions: List<Action>) -> Fl
   for step in steps {
     match step {
       :label(label) => {
-        facts.labels.add(unicode.name_key(label))
+        facts.add_label(label)
         actions.push(:label(label))
       }
       :move_to(place) => actions.push(:move_to(place))
