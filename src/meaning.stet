@@ -4,11 +4,83 @@
 import glob
 import unicode
 import ./conditions { Condition, FieldTest, Item, fold, to_number }
+import ./precedence { Action, Request }
+import ./rules { Branch, Cause, Failure, Rule, Step }
+
+// What the rules ask for, in order, up to the failure if there is one.
+internal spec data Asked { requests: List<Request>, failure: Failure? = none }
+
+internal spec fn asked_by(rules: [Rule], item: Item) -> Asked {
+  after_rules(rules, 0, Seen { item }, [])
+}
+
+// Runs the rules from `at` on, when those before have made the `earlier` requests.
+internal spec fn after_rules(rules: [Rule], at: Int, seen: Seen, earlier: [Request]) -> Asked {
+  if not 0 <= at < rules.size { return Asked { requests: earlier } }
+  rule = rules[at]
+  done = after_rule(rule, Progress { seen })
+  requests = earlier + requests_of(rule, done.actions)
+  match done.state {
+    :running => after_rules(rules, at + 1, done.seen, requests)
+    :stopped => Asked { requests }
+    :failed(cause) => Asked { requests, failure: Failure { rule: rule.name, cause } }
+  }
+}
+
+internal spec fn requests_of(rule: Rule, actions: [Action]) -> [Request] {
+  actions.map(action => Request { rule: rule.name, priority: rule.priority, action })
+}
+
+// How far one rule has got.
+internal spec data Progress { seen: Seen, actions: List<Action> = [], state: State = :running }
+
+internal spec type State = running | stopped | failed(Cause)
+
+internal spec fn after_rule(rule: Rule, before: Progress) -> Progress {
+  match before.seen.answer(rule.when) {
+    :yes => after_steps(rule.then, 0, before)
+    :no => before
+    :not_a_number(field) => Progress { ..before, state: :failed(:not_a_number(field)) }
+  }
+}
+
+internal spec fn after_steps(steps: [Step], at: Int, before: Progress) -> Progress {
+  if not 0 <= at < steps.size or before.state is not :running { return before }
+  after_steps(steps, at + 1, after_step(steps[at], before))
+}
+
+internal spec fn after_step(step: Step, before: Progress) -> Progress {
+  match step {
+    :label(label) => Progress {
+      ..before.asking(:label(label)),
+      seen: before.seen.with_label(label),
+    }
+    :move_to(place) => before.asking(:move_to(place))
+    :copy_to(place) => before.asking(:copy_to(place))
+    :discard => before.asking(:discard)
+    :first_match(branches) => after_first_match(branches, 0, before)
+    :stop => Progress { ..before, state: :stopped }
+    :abort(reason) => Progress { ..before, state: :failed(:aborted(reason)) }
+  }
+}
+
+internal spec fn after_first_match(branches: [Branch], at: Int, before: Progress) -> Progress {
+  if not 0 <= at < branches.size { return before }
+  match before.seen.answer(branches[at].when) {
+    :yes => after_steps(branches[at].then, 0, before)
+    :no => after_first_match(branches, at + 1, before)
+    :not_a_number(field) => Progress { ..before, state: :failed(:not_a_number(field)) }
+  }
+}
+
+spec fn Progress.asking(self, action: Action) -> Progress {
+  Progress { ..self, actions: @actions + [action] }
+}
 
 // What a condition looks at: an item, and the `unicode.name_key` of each label added so far.
 internal spec data Seen { item: Item, added_keys: List<Text> = [] }
 
-internal spec type Answer = yes | no | not_a_number(Text)
+internal type Answer = yes | no | not_a_number(Text)
 
 internal spec fn answer_of(is_yes: Bool) -> Answer {
   if is_yes { :yes } else { :no }

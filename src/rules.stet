@@ -1,6 +1,9 @@
 // Rules, and running them over an item to collect what they ask for.
 
 import ./conditions { Condition, Facts, NotANumber }
+import ./meaning {
+  Progress, State, after_first_match, after_rule, after_rules, after_steps, requests_of,
+}
 import ./precedence { Action, Request }
 
 // In a clash, the move or discard of the rule with the higher priority wins. Priority doesn't
@@ -71,15 +74,34 @@ internal fn run_rules(rules: [Rule], take facts: Facts) -> Run {
   claim (result.failure is not none) == (Rule.run failed _)
   claim before Rule.run { Rule.run never failed _ and Rule.run never returned :stop }
 
+  claim every written: List<Rule> {
+    if rules_stand_for(rules, written, facts.kept_fields) {
+      asked = after_rules(written, 0, facts.seen, [])
+      result.requests == asked.requests and result.failure == asked.failure
+    }
+  }
+
   var requests = List<Request>()
-  for rule in rules {
+  for at, rule in rules {
+    invariant identical(facts.kept_fields, old facts.kept_fields)
+    invariant every written: List<Rule> {
+      if rules_stand_for(rules, written, old facts.kept_fields) {
+        after_rules(written, at, facts.seen, requests)
+          == after_rules(written, 0, old facts.seen, [])
+      }
+    }
+
     var actions = List<Action>(), failure: Failure? = none
     flow = rule.run(edit facts, edit actions) catch cause {
       failure = Failure { rule: rule.name, cause }
       Flow.stop
     }
 
-    for action in take actions {
+    spec earlier = requests
+    spec asked = actions
+    for done, action in take actions {
+      invariant requests == earlier + requests_of(rule, asked[..done])
+
       requests.push(Request { rule: rule.name, priority: rule.priority, action })
     }
 
@@ -90,11 +112,41 @@ internal fn run_rules(rules: [Rule], take facts: Facts) -> Run {
 }
 
 fn Rule.run(self, edit facts: Facts, edit actions: List<Action>) -> Flow fails Cause {
+  claim identical(facts.kept_fields, old facts.kept_fields)
+  claim every written: Rule {
+    if @stands_for(written, old facts.kept_fields) {
+      expected = after_rule(written, Progress { seen: old facts.seen, actions: old actions })
+      facts.seen == expected.seen
+        and actions == expected.actions
+        and (if succeeds { expected.state == state_after(result) })
+        and (if fails cause { expected.state == :failed(cause) })
+    }
+  }
+
   if holds(@when, facts) { run_steps(@then, edit facts, edit actions) } else { :go_on }
 }
 
 fn run_steps(steps: [Step], edit facts: Facts, edit actions: List<Action>) -> Flow fails Cause {
-  for step in steps {
+  claim identical(facts.kept_fields, old facts.kept_fields)
+  claim every written: List<Step> {
+    if steps_stand_for(steps, written, old facts.kept_fields) {
+      expected = after_steps(written, 0, Progress { seen: old facts.seen, actions: old actions })
+      facts.seen == expected.seen
+        and actions == expected.actions
+        and (if succeeds { expected.state == state_after(result) })
+        and (if fails cause { expected.state == :failed(cause) })
+    }
+  }
+
+  for at, step in steps {
+    invariant identical(facts.kept_fields, old facts.kept_fields)
+    invariant every written: List<Step> {
+      if steps_stand_for(steps, written, old facts.kept_fields) {
+        after_steps(written, at, Progress { seen: facts.seen, actions })
+          == after_steps(written, 0, Progress { seen: old facts.seen, actions: old actions })
+      }
+    }
+
     match step {
       :label(label) => {
         facts.add_label(label)
@@ -103,10 +155,8 @@ fn run_steps(steps: [Step], edit facts: Facts, edit actions: List<Action>) -> Fl
       :move_to(place) => actions.push(:move_to(place))
       :copy_to(place) => actions.push(:copy_to(place))
       :discard => actions.push(:discard)
-      :first_match(branches) => for branch in branches {
-        if not holds(branch.when, facts) { continue }
-        if run_steps(branch.then, edit facts, edit actions) is :stop { return :stop }
-        break
+      :first_match(branches) => if run_first_match(branches, edit facts, edit actions) is :stop {
+        return :stop
       }
       :stop => return :stop
       :abort(reason) => fail Cause.aborted(reason)
@@ -116,6 +166,70 @@ fn run_steps(steps: [Step], edit facts: Facts, edit actions: List<Action>) -> Fl
   :go_on
 }
 
+fn run_first_match(branches: [Branch], edit facts: Facts, edit actions: List<Action>) -> Flow
+    fails Cause {
+  claim identical(facts.kept_fields, old facts.kept_fields)
+  claim every written: List<Branch> {
+    if branches_stand_for(branches, written, old facts.kept_fields) {
+      expected =
+        after_first_match(written, 0, Progress { seen: old facts.seen, actions: old actions })
+      facts.seen == expected.seen
+        and actions == expected.actions
+        and (if succeeds { expected.state == state_after(result) })
+        and (if fails cause { expected.state == :failed(cause) })
+    }
+  }
+
+  for at, branch in branches {
+    invariant every written: List<Branch> {
+      if branches_stand_for(branches, written, old facts.kept_fields) {
+        after_first_match(written, at, Progress { seen: old facts.seen, actions: old actions })
+          == after_first_match(written, 0, Progress { seen: old facts.seen, actions: old actions })
+      }
+    }
+
+    if holds(branch.when, facts) { return run_steps(branch.then, edit facts, edit actions) }
+  }
+
+  :go_on
+}
+
 fn holds(condition: Condition, facts: Facts) -> Bool fails Cause {
   condition.holds(facts) catch NotANumber { field } { fail Cause.not_a_number(field) }
+}
+
+// These definitions say how prepared rules relate to the written ones, given the fields tested.
+
+internal spec fn rules_stand_for(rules: [Rule], written: [Rule], fields: Set<Text>) -> Bool {
+  rules.size == written.size and every at, one in written { rules[at].stands_for(one, fields) }
+}
+
+internal spec fn Rule.stands_for(self, written: Rule, fields: Set<Text>) -> Bool {
+  @name == written.name
+    and @priority == written.priority
+    and @when.stands_for(written.when, fields)
+    and steps_stand_for(@then, written.then, fields)
+}
+
+spec fn steps_stand_for(steps: [Step], written: [Step], fields: Set<Text>) -> Bool {
+  steps.size == written.size and every at, one in written { steps[at].stands_for(one, fields) }
+}
+
+spec fn Step.stands_for(self, written: Step, fields: Set<Text>) -> Bool {
+  match written {
+    :first_match(given) =>
+      self is :first_match(branches) and branches_stand_for(branches, given, fields)
+    else => identical(self, written)
+  }
+}
+
+spec fn branches_stand_for(branches: [Branch], written: [Branch], fields: Set<Text>) -> Bool {
+  branches.size == written.size and every at, one in written {
+    branches[at].when.stands_for(one.when, fields)
+      and steps_stand_for(branches[at].then, one.then, fields)
+  }
+}
+
+spec fn state_after(flow: Flow) -> State {
+  if flow is :stop { :stopped } else { :running }
 }
