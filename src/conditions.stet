@@ -290,7 +290,10 @@ internal proof fn allows_more_fields(
   few: Set<Text>,
   more: Set<Text>,
 ) {
+  about prepared.stands_for(written, few), more.has_all(few)
+
   require prepared.stands_for(written, few), more.has_all(few)
+
   claim prepared.stands_for(written, more)
 
   if written is :all_of(given) | :any_of(given) | :none_of(given)

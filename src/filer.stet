@@ -2,9 +2,10 @@
 
 import json { Json }
 import ./conditions { Facts, Item }
+import ./meaning { asked_by }
 import ./plan { Plan, keep_after_failure, reconcile }
 import ./precedence { Precedence }
-import ./rules { Rule, run_rules }
+import ./rules { Rule, prepared_rules, rules_stand_for, run_rules }
 import ./validation { InvalidRules, validate }
 
 pub data RuleSet { default_place: Text, rules: List<Rule>, precedence: Precedence = Precedence {} }
@@ -31,29 +32,37 @@ pub type Filer {
   rules: List<Rule>,
   precedence: Precedence,
   tested_fields: Set<Text>,
+  // The rules as they were given, for the claims. This takes no memory.
+  written: ProofOnly<RuleSet>,
 }
+  claim @default_place == @written.default_place and @precedence == @written.precedence
+  claim rules_stand_for(@rules, @written.rules, @tested_fields)
 
 // Checks every rule, including branches that may never run, before any item is at stake.
 pub fn Filer.new(rule_set: RuleSet) -> Filer fails InvalidRules {
   claim terminates
+  claim if succeeds { identical(result.written, rule_set) }
   claim if succeeds {
     result.default_place == rule_set.default_place and result.precedence == rule_set.precedence
   }
 
   validate(rule_set.default_place, rule_set.rules)
   var tested_fields = Set<Text>()
-  rules = rule_set.rules.map(rule => rule.prepared(edit tested_fields))
+  rules = prepared_rules(rule_set.rules, edit tested_fields)
   Filer {
     default_place: rule_set.default_place,
     rules,
     precedence: rule_set.precedence,
     tested_fields,
+    written: proof_only(rule_set),
   }
 }
 
 // Runs the rules over the item, and returns what to do with it. If a rule fails, the plan is to
 // keep the item as it is, and its `failure` says why.
 pub fn Filer.plan(self, item: Item) -> Plan {
+  spec asked = asked_by(@written.rules, item)
+
   claim terminates
   claim result.does_what_is_planned() and result.does_only_what_is_planned(@default_place)
 
@@ -63,12 +72,10 @@ pub fn Filer.plan(self, item: Item) -> Plan {
   }
 
   // Nothing that the rules asked for is missing from the plan.
-  claim every run_rules returned run { result.answers(run.requests) }
+  claim result.answers(asked.requests) and result.failure == asked.failure
 
-  claim every run_rules returned run {
-    if result.failure is none {
-      result.follows(@precedence, run.requests) and result.loses_no_copy(run.requests)
-    }
+  claim if result.failure is none {
+    result.follows(@precedence, asked.requests) and result.loses_no_copy(asked.requests)
   }
 
   // If a rule fails, the item is simply kept.

@@ -1,6 +1,6 @@
 // Rules, and running them over an item to collect what they ask for.
 
-import ./conditions { Condition, Facts, NotANumber }
+import ./conditions { Condition, Facts, NotANumber, allows_more_fields }
 import ./meaning {
   Progress, State, after_first_match, after_rule, after_rules, after_steps, requests_of,
 }
@@ -36,15 +36,30 @@ Failure is Shown {
   }
 }
 
-// Returns the rule with each of its conditions prepared, as they must be before it runs.
-internal fn Rule.prepared(self, edit tested_fields: Set<Text>) -> Rule {
-  when = @when.prepared(edit tested_fields)
-  Rule { name: @name, when, then: prepared_steps(@then, edit tested_fields), priority: @priority }
+// Returns the rules with each of their conditions prepared, as they must be before they run.
+internal fn prepared_rules(rules: [Rule], edit tested_fields: Set<Text>) -> List<Rule> {
+  claim rules_stand_for(result, rules, tested_fields)
+
+  var prepared = List<Rule>()
+  for at, rule in rules {
+    invariant rules_stand_for(prepared, rules[..at], tested_fields)
+
+    when = rule.when.prepared(edit tested_fields)
+    then = prepared_steps(rule.then, edit tested_fields)
+    prepared.push(Rule { name: rule.name, when, then, priority: rule.priority })
+  }
+
+  prepared
 }
 
 fn prepared_steps(steps: [Step], edit tested_fields: Set<Text>) -> List<Step> {
+  claim steps_stand_for(result, steps, tested_fields) and tested_fields.has_all(old tested_fields)
+
   var prepared = List<Step>()
-  for step in steps {
+  for at, step in steps {
+    invariant steps_stand_for(prepared, steps[..at], tested_fields)
+    invariant tested_fields.has_all(old tested_fields)
+
     prepared.push(match step {
       :first_match(branches) => :first_match(prepared_branches(branches, edit tested_fields))
       else => step
@@ -55,8 +70,14 @@ fn prepared_steps(steps: [Step], edit tested_fields: Set<Text>) -> List<Step> {
 }
 
 fn prepared_branches(branches: [Branch], edit tested_fields: Set<Text>) -> List<Branch> {
+  claim branches_stand_for(result, branches, tested_fields)
+    and tested_fields.has_all(old tested_fields)
+
   var prepared = List<Branch>()
-  for branch in branches {
+  for at, branch in branches {
+    invariant branches_stand_for(prepared, branches[..at], tested_fields)
+    invariant tested_fields.has_all(old tested_fields)
+
     when = branch.when.prepared(edit tested_fields)
     prepared.push(Branch { when, then: prepared_steps(branch.then, edit tested_fields) })
   }
@@ -232,4 +253,39 @@ spec fn branches_stand_for(branches: [Branch], written: [Branch], fields: Set<Te
 
 spec fn state_after(flow: Flow) -> State {
   if flow is :stop { :stopped } else { :running }
+}
+
+proof fn steps_allow_more_fields(steps: [Step], written: [Step], few: Set<Text>, more: Set<Text>) {
+  about steps_stand_for(steps, written, few), more.has_all(few)
+
+  require steps_stand_for(steps, written, few), more.has_all(few)
+
+  claim steps_stand_for(steps, written, more)
+
+  prove every at, one in written { steps[at].stands_for(one, more) } by {
+    if one is :first_match(given) and steps[at] is :first_match(branches) {
+      branches_allow_more_fields(branches, given, few, more)
+    }
+  }
+}
+
+proof fn branches_allow_more_fields(
+  branches: [Branch],
+  written: [Branch],
+  few: Set<Text>,
+  more: Set<Text>,
+) {
+  about branches_stand_for(branches, written, few), more.has_all(few)
+
+  require branches_stand_for(branches, written, few), more.has_all(few)
+
+  claim branches_stand_for(branches, written, more)
+
+  prove every at, one in written {
+    branches[at].when.stands_for(one.when, more)
+      and steps_stand_for(branches[at].then, one.then, more)
+  } by {
+    allows_more_fields(branches[at].when, one.when, few, more)
+    steps_allow_more_fields(branches[at].then, one.then, few, more)
+  }
 }
