@@ -2,7 +2,7 @@
 
 import json { Json }
 import ./conditions { Facts, Item }
-import ./meaning { asked_by }
+import ./meaning { Seen, asked_by }
 import ./plan { Plan, keep_after_failure, reconcile }
 import ./precedence { Precedence }
 import ./rules { Rule, prepared_rules, rules_stand_for, run_rules }
@@ -78,10 +78,21 @@ pub fn Filer.plan(self, item: Item) -> Plan {
     result.follows(@precedence, asked.requests) and result.loses_no_copy(asked.requests)
   }
 
+  claim if result.failure is none {
+    result.gives_true_reasons(@precedence, asked.requests, Seen { item })
+  }
+
+  // The harm: an item ends up with one label twice.
+  claim result.repeats_no_label(Seen { item })
+
   // If a rule fails, the item is simply kept.
   claim (result.failure is not none) == (Rule.run failed _)
   claim if result.failure is not none {
     result.home == @default_place and result.copies.is_empty() and result.labels.is_empty()
+  }
+
+  claim if result.failure is some(failure) {
+    every decision in result.decisions { decision.outcome == :rolled_back(failure.rule) }
   }
 
   facts = Facts.of(item, @tested_fields)
@@ -90,5 +101,5 @@ pub fn Filer.plan(self, item: Item) -> Plan {
     return keep_after_failure(run.requests, @default_place, failure)
   }
 
-  reconcile(run.requests, @default_place, @precedence, facts.labels)
+  reconcile(run.requests, @default_place, @precedence, facts)
 }

@@ -1,6 +1,8 @@
 // Reconciles all that the rules asked for into one plan. Only this module can make a Plan.
 
 import unicode
+import ./conditions { Facts }
+import ./meaning { Seen, key_of }
 import ./precedence { Action, Precedence, Request }
 import ./rules { Failure }
 
@@ -60,16 +62,18 @@ pub fn Plan.destinations(self) -> List<Text> {
   places
 }
 
-// `old_labels` has the `unicode.name_key` of each label that the item arrived with.
+// `facts` has the labels that the item arrived with, and none that a rule added.
 internal fn reconcile(
   requests: [Request],
   default_place: Str,
   precedence: Precedence,
-  old_labels: Set<Text>,
+  facts: Facts,
 ) -> Plan {
   claim result.answers(requests) and result.follows(precedence, requests)
   claim result.does_what_is_planned() and result.does_only_what_is_planned(default_place)
   claim result.loses_no_copy(requests)
+  claim result.gives_true_reasons(precedence, requests, facts.seen)
+  claim result.repeats_no_label(facts.seen)
 
   winner = precedence.find_winner(requests)
   home = home_after(requests, winner, default_place)
@@ -79,6 +83,21 @@ internal fn reconcile(
   var copies = Additions {}, labels = Additions {}, decisions = List<Decision>()
   for at, request in requests {
     invariant every place, _ in copies.rule_by_key { copies.names.has(place) }
+    invariant every label in labels.names { labels.rule_by_key.has(key_of(label)) }
+    invariant are_new_labels(labels.names, facts.seen)
+    invariant every place: Text {
+      home == place or copies.rule_by_key.get(place) == first_to_ask(requests, at, :copy_to(place))
+    }
+
+    invariant every key: Text {
+      lands_nowhere
+        or facts.labels.has(key)
+        or labels.rule_by_key.get(key) == first_to_ask(requests, at, :label(key))
+    }
+
+    invariant decisions.size == at and every i, done in decisions {
+      is_true_outcome(done.outcome, requests, i, winner, home, facts.seen)
+    }
 
     outcome: Outcome = match request.action {
       :move_to(_) | :discard =>
@@ -88,7 +107,7 @@ internal fn reconcile(
       :label(_) if lands_nowhere and home_rule is some(rule) => :nothing_to_label(rule)
       :label(label) => {
         key = unicode.name_key(label)
-        if old_labels.has(key) { :already_so } else { labels.add(key, label, request.rule) }
+        if facts.labels.has(key) { :already_so } else { labels.add(key, label, request.rule) }
       }
     }
 
@@ -158,6 +177,82 @@ internal spec fn Plan.loses_no_copy(self, requests: [Request]) -> Bool {
   every request in requests {
     if request.action is :copy_to(place) { @delivers_to(place) }
   }
+}
+
+internal spec fn Plan.repeats_no_label(self, arrived: Seen) -> Bool {
+  are_new_labels(@labels, arrived)
+}
+
+spec fn are_new_labels(labels: [Text], arrived: Seen) -> Bool {
+  every i, label in labels {
+    not arrived.has_label(key_of(label)) and every j in 0..i { key_of(labels[j]) != key_of(label) }
+  }
+}
+
+// Each decision has the right outcome, and so names the rule that's responsible for it.
+internal spec fn Plan.gives_true_reasons(
+  self,
+  precedence: Precedence,
+  requests: [Request],
+  arrived: Seen,
+) -> Bool {
+  every at, decision in @decisions {
+    is_true_outcome(
+      decision.outcome,
+      requests,
+      at,
+      precedence.find_winner(requests),
+      @home,
+      arrived,
+    )
+  }
+}
+
+spec fn is_true_outcome(
+  outcome: Outcome,
+  requests: [Request],
+  at: Int,
+  winner: Size?,
+  home: Text?,
+  arrived: Seen,
+) -> Bool {
+  request = requests.get(at) else return false
+  best: Request? = if winner is some(position) { requests.get(position) } else { none }
+  is_lost = home is none and every other in requests { other.action is not :copy_to(_) }
+  match (request.action, best) {
+    (:move_to(_) | :discard, none) => false
+    (:move_to(_) | :discard, some(_)) if winner == at => outcome is :planned
+    (:move_to(_) | :discard, some(won)) if won.action == request.action =>
+      outcome == :merged(won.rule)
+    (:move_to(_) | :discard, some(won)) => outcome == :overruled(won.rule)
+    (:copy_to(place), some(won)) if home == place => outcome == :merged(won.rule)
+    (:copy_to(place), none) if home == place => outcome is :already_so
+    (:copy_to(place), _) => is_first_or_merged(outcome, requests, at, :copy_to(place))
+    (:label(_), some(won)) if is_lost => outcome == :nothing_to_label(won.rule)
+    (:label(label), _) if arrived.has_label(key_of(label)) => outcome is :already_so
+    (:label(label), _) => is_first_or_merged(outcome, requests, at, :label(key_of(label)))
+  }
+}
+
+spec fn is_first_or_merged(outcome: Outcome, requests: [Request], at: Int, effect: Action) -> Bool {
+  if first_to_ask(requests, at, effect) is some(rule) {
+    outcome == :merged(rule)
+  } else {
+    outcome is :planned
+  }
+}
+
+// The rule of the first request for this effect, among the first `count` requests.
+spec fn first_to_ask(requests: [Request], count: Int, effect: Action) -> Text? {
+  if not 0 < count <= requests.size { return none }
+  if first_to_ask(requests, count - 1, effect) is some(rule) { return rule }
+  last = requests[count - 1]
+  if effect_of(last.action) == effect { last.rule } else { none }
+}
+
+// Two spellings of a label have one effect.
+spec fn effect_of(action: Action) -> Action {
+  if action is :label(label) { :label(key_of(label)) } else { action }
 }
 
 pub spec fn Plan.does_what_is_planned(self) -> Bool {

@@ -1,8 +1,10 @@
+import ./conditions { Item }
+
 // Reconciles one request from each of the rules r0, r1 and so on, for an item labeled "old".
 fn plan_for(actions: [Action]) -> Plan {
   requests =
     List.filled_by(actions.size, at => Request { rule: "r{at}", priority: 0, action: actions[at] })
-  reconcile(requests, "Inbox", Precedence {}, Set.of(["old"]))
+  reconcile(requests, "Inbox", Precedence {}, Facts.of(Item { id: "1", labels: ["old"] }, Set()))
 }
 
 fn Plan.outcomes(self) -> List<Outcome> { @decisions.map(decision => decision.outcome) }
