@@ -70,10 +70,18 @@ fn Preview.add(edit self, id: Str, take plan: Plan) fails RepeatedId {
 
 // The items that would be discarded. Copies of them may still land somewhere.
 pub fn Preview.discarded(self) -> List<Text> {
+  claim every id: Text {
+    result.has(id) == (@plans.get(id) is some(plan) and plan.home is none)
+  }
+
   @plans.filter_map((id, plan) => if plan.home is none { id } else { none })
 }
 
 // The items that would simply be kept because a rule failed on them.
 pub fn Preview.failed(self) -> List<Text> {
+  claim every id: Text {
+    result.has(id) == (@plans.get(id) is some(plan) and plan.failure is not none)
+  }
+
   @plans.filter_map((id, plan) => if plan.failure is not none { id } else { none })
 }
