@@ -2,7 +2,7 @@
 
 import json { Json }
 import ./conditions { Facts, Item }
-import ./meaning { Seen, asked_by }
+import ./meaning { Seen, asked_by, mentions }
 import ./plan { Plan, keep_after_failure, reconcile }
 import ./precedence { Precedence }
 import ./rules { Rule, prepared_rules, rules_stand_for, run_rules }
@@ -69,6 +69,13 @@ pub fn Filer.plan(self, item: Item) -> Plan {
   // The harm: an item vanishes, though no discard survived.
   claim result.home is not none or any decision in result.decisions {
     decision.action is :discard and decision.outcome is :planned
+  }
+
+  // The harm: a plan does something that the rule it names never said.
+  claim every decision in result.decisions {
+    any rule in @written.rules {
+      rule.name == decision.rule and mentions(rule.then, decision.action)
+    }
   }
 
   // Nothing that the rules asked for is missing from the plan.

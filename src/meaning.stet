@@ -16,6 +16,12 @@ internal spec fn asked_by(rules: [Rule], item: Item) -> Asked {
 
 // Runs the rules from `at` on, when those before have made the `earlier` requests.
 internal spec fn after_rules(rules: [Rule], at: Int, seen: Seen, earlier: [Request]) -> Asked {
+  claim every request in result.requests {
+    earlier.has(request) or any rule in rules {
+      rule.name == request.rule and mentions(rule.then, request.action)
+    }
+  }
+
   if not 0 <= at < rules.size { return Asked { requests: earlier } }
   rule = rules[at]
   done = after_rule(rule, Progress { seen })
@@ -45,11 +51,15 @@ internal spec fn after_rule(rule: Rule, before: Progress) -> Progress {
 }
 
 internal spec fn after_steps(steps: [Step], at: Int, before: Progress) -> Progress {
+  claim every action in result.actions { before.actions.has(action) or mentions(steps, action) }
+
   if not 0 <= at < steps.size or before.state is not :running { return before }
   after_steps(steps, at + 1, after_step(steps[at], before))
 }
 
 internal spec fn after_step(step: Step, before: Progress) -> Progress {
+  claim every action in result.actions { before.actions.has(action) or step_mentions(step, action) }
+
   match step {
     :label(label) => Progress {
       ..before.asking(:label(label)),
@@ -65,6 +75,10 @@ internal spec fn after_step(step: Step, before: Progress) -> Progress {
 }
 
 internal spec fn after_first_match(branches: [Branch], at: Int, before: Progress) -> Progress {
+  claim every action in result.actions {
+    before.actions.has(action) or any branch in branches { mentions(branch.then, action) }
+  }
+
   if not 0 <= at < branches.size { return before }
   match before.seen.answer(branches[at].when) {
     :yes => after_steps(branches[at].then, 0, before)
@@ -75,6 +89,22 @@ internal spec fn after_first_match(branches: [Branch], at: Int, before: Progress
 
 spec fn Progress.asking(self, action: Action) -> Progress {
   Progress { ..self, actions: @actions + [action] }
+}
+
+// Whether the steps have this action anywhere, whether or not it would run.
+internal spec fn mentions(steps: [Step], action: Action) -> Bool {
+  any step in steps { step_mentions(step, action) }
+}
+
+internal spec fn step_mentions(step: Step, action: Action) -> Bool {
+  match step {
+    :label(label) => action == :label(label)
+    :move_to(place) => action == :move_to(place)
+    :copy_to(place) => action == :copy_to(place)
+    :discard => action is :discard
+    :first_match(branches) => any branch in branches { mentions(branch.then, action) }
+    :stop | :abort(_) => false
+  }
 }
 
 // What a condition looks at: an item, and the `unicode.name_key` of each label added so far.
