@@ -6,7 +6,7 @@ import ./meaning { Seen, asked_by, mentions }
 import ./plan { Plan, keep_after_failure, reconcile }
 import ./precedence { Precedence }
 import ./rules { Rule, prepared_rules, rules_stand_for, run_rules }
-import ./validation { InvalidRules, validate }
+import ./validation { InvalidRules, are_valid, validate }
 
 pub data RuleSet { default_place: Text, rules: List<Rule>, precedence: Precedence = Precedence {} }
 
@@ -41,6 +41,7 @@ pub type Filer {
 // Checks every rule, including branches that may never run, before any item is at stake.
 pub fn Filer.new(rule_set: RuleSet) -> Filer fails InvalidRules {
   claim terminates
+  claim succeeds == are_valid(rule_set.default_place, rule_set.rules)
   claim if succeeds { identical(result.written, rule_set) }
   claim if succeeds {
     result.default_place == rule_set.default_place and result.precedence == rule_set.precedence

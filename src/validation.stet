@@ -2,7 +2,8 @@
 
 import unicode
 import ./conditions { Condition, FieldTest }
-import ./rules { Rule, Step }
+import ./meaning { key_of, mentions }
+import ./rules { Branch, Rule, Step }
 
 // `position` is that of the rule in its set, counting from 0.
 pub type InvalidRules = blank_default_place | in_rule(position: Size, name: Text, mistake: Mistake)
@@ -54,11 +55,23 @@ internal fn validate(default_place: Str, rules: [Rule]) fails InvalidRules {
     }
   }
 
+  claim succeeds == are_valid(default_place, rules)
+
   var spellings = Spellings(), names = Set<Text>()
   if is_blank(default_place) { fail :blank_default_place }
   spellings[unicode.name_key(default_place)] = default_place
 
   for position, rule in rules {
+    invariant are_sound(rules[..position])
+    invariant every name: Text {
+      names.has(name) == any done in rules[..position] { done.name == name }
+    }
+
+    invariant is_keyed(spellings)
+    invariant every place: Text {
+      has_spelling(spellings, place) == is_place(default_place, rules[..position], place)
+    }
+
     validate_rule(rule, edit names, edit spellings) catch mistake {
       fail :in_rule(position, rule.name, mistake)
     }
@@ -66,6 +79,8 @@ internal fn validate(default_place: Str, rules: [Rule]) fails InvalidRules {
 }
 
 fn validate_rule(rule: Rule, edit names: Set<Text>, edit spellings: Spellings) fails Mistake {
+  proved require is_keyed(spellings)
+
   if is_blank(rule.name) { fail :blank_rule_name }
   if not names.add(rule.name) { fail :repeated_rule_name }
   validate_condition(rule.when)
@@ -73,7 +88,29 @@ fn validate_rule(rule: Rule, edit names: Set<Text>, edit spellings: Spellings) f
 }
 
 fn validate_steps(steps: [Step], edit spellings: Spellings) fails Mistake {
-  for step in steps {
+  proved require is_keyed(spellings)
+  claim is_keyed(spellings)
+  claim if succeeds {
+    steps_are_sound(steps) and every place: Text {
+      has_spelling(spellings, place)
+        == (has_spelling(old spellings, place) or names_place(steps, place))
+    }
+  }
+
+  claim if fails mistake and steps_are_sound(steps) {
+    mistake is :place_spelled_two_ways(a, b)
+      and are_two_spellings(a, b)
+      and (has_spelling(old spellings, a) or names_place(steps, a))
+      and names_place(steps, b)
+  }
+
+  for at, step in steps {
+    invariant is_keyed(spellings) and steps_are_sound(steps[..at])
+    invariant every place: Text {
+      has_spelling(spellings, place)
+        == (has_spelling(old spellings, place) or names_place(steps[..at], place))
+    }
+
     match step {
       :label(label) => if is_blank(label) { fail :blank_label }
       :move_to(place) | :copy_to(place) => {
@@ -81,16 +118,44 @@ fn validate_steps(steps: [Step], edit spellings: Spellings) fails Mistake {
         first = spellings.get_or_insert(unicode.name_key(place), place)
         if first != place { fail :place_spelled_two_ways(first, place) }
       }
-      :first_match(branches) => for branch in branches {
-        validate_condition(branch.when)
-        validate_steps(branch.then, edit spellings)
-      }
+      :first_match(branches) => validate_branches(branches, edit spellings)
       :discard | :stop | :abort(_) => {}
     }
   }
 }
 
+fn validate_branches(branches: [Branch], edit spellings: Spellings) fails Mistake {
+  proved require is_keyed(spellings)
+  claim is_keyed(spellings)
+  claim if succeeds {
+    branches_are_sound(branches) and every place: Text {
+      has_spelling(spellings, place)
+        == (has_spelling(old spellings, place) or branches_name_place(branches, place))
+    }
+  }
+
+  claim if fails mistake and branches_are_sound(branches) {
+    mistake is :place_spelled_two_ways(a, b)
+      and are_two_spellings(a, b)
+      and (has_spelling(old spellings, a) or branches_name_place(branches, a))
+      and branches_name_place(branches, b)
+  }
+
+  for at, branch in branches {
+    invariant is_keyed(spellings) and branches_are_sound(branches[..at])
+    invariant every place: Text {
+      has_spelling(spellings, place)
+        == (has_spelling(old spellings, place) or branches_name_place(branches[..at], place))
+    }
+
+    validate_condition(branch.when)
+    validate_steps(branch.then, edit spellings)
+  }
+}
+
 fn validate_condition(condition: Condition) fails Mistake {
+  claim succeeds == is_sound(condition)
+
   match condition {
     :always => {}
     :all_of([]) | :none_of([]) => fail :empty_group
@@ -118,3 +183,77 @@ fn validate_field_test(field_test: FieldTest) fails Mistake {
 }
 
 fn is_blank(name: Str) -> Bool { unicode.trim(name).is_empty() }
+
+// What a valid rule set is, for the claims. It's kept apart from the code that it checks.
+
+internal spec fn are_valid(default_place: Text, rules: [Rule]) -> Bool {
+  has_text(default_place) and are_sound(rules) and every a: Text {
+    every b: Text {
+      if is_place(default_place, rules, a) and is_place(default_place, rules, b) {
+        not are_two_spellings(a, b)
+      }
+    }
+  }
+}
+
+spec fn are_sound(rules: [Rule]) -> Bool {
+  every i, rule in rules {
+    has_text(rule.name)
+      and is_sound(rule.when)
+      and steps_are_sound(rule.then)
+      and every j in 0..i { rules[j].name != rule.name }
+  }
+}
+
+spec fn steps_are_sound(steps: [Step]) -> Bool {
+  every step in steps {
+    match step {
+      :label(name) | :move_to(name) | :copy_to(name) => has_text(name)
+      :first_match(branches) => branches_are_sound(branches)
+      :discard | :stop | :abort(_) => true
+    }
+  }
+}
+
+spec fn branches_are_sound(branches: [Branch]) -> Bool {
+  every branch in branches { is_sound(branch.when) and steps_are_sound(branch.then) }
+}
+
+spec fn is_sound(condition: Condition) -> Bool {
+  match condition {
+    :always => true
+    :any_of(parts) => every part in parts { is_sound(part) }
+    :all_of(parts) | :none_of(parts) => parts.size > 0 and every part in parts { is_sound(part) }
+    :has_label(name) | :field(name, :exists | :equals(_) | :matches(_)) => has_text(name)
+    :field(name, :contains(text) | :starts_with(text) | :ends_with(text)) =>
+      has_text(name) and text != ""
+    :field(name, :below(limit) | :at_most(limit) | :at_least(limit) | :above(limit)) =>
+      has_text(name) and not limit.is_nan()
+  }
+}
+
+spec fn has_text(name: Text) -> Bool {
+  unicode.trim(name) returns _ and unicode.trim(name).size > 0
+}
+
+internal spec fn are_two_spellings(a: Text, b: Text) -> Bool { a != b and key_of(a) == key_of(b) }
+
+internal spec fn is_place(default_place: Text, rules: [Rule], place: Text) -> Bool {
+  place == default_place or any rule in rules { names_place(rule.then, place) }
+}
+
+spec fn names_place(steps: [Step], place: Text) -> Bool {
+  mentions(steps, :move_to(place)) or mentions(steps, :copy_to(place))
+}
+
+spec fn branches_name_place(branches: [Branch], place: Text) -> Bool {
+  any branch in branches { names_place(branch.then, place) }
+}
+
+spec fn is_keyed(spellings: Spellings) -> Bool {
+  every key, place in spellings { key == key_of(place) }
+}
+
+spec fn has_spelling(spellings: Spellings, place: Text) -> Bool {
+  spellings.get(key_of(place)) == place
+}
