@@ -6,7 +6,7 @@ import ./meaning { Seen, asked_by, mentions }
 import ./plan { Plan, keep_after_failure, reconcile }
 import ./precedence { Precedence }
 import ./rules { Rule, prepared_rules, rules_stand_for, run_rules }
-import ./validation { InvalidRules, are_valid, validate }
+import ./validation { InvalidRules, are_two_spellings, are_valid, is_place, validate }
 
 pub data RuleSet { default_place: Text, rules: List<Rule>, precedence: Precedence = Precedence {} }
 
@@ -36,6 +36,7 @@ pub type Filer {
   written: ProofOnly<RuleSet>,
 }
   claim @default_place == @written.default_place and @precedence == @written.precedence
+  claim are_valid(@written.default_place, @written.rules)
   claim rules_stand_for(@rules, @written.rules, @tested_fields)
 
 // Checks every rule, including branches that may never run, before any item is at stake.
@@ -70,6 +71,13 @@ pub fn Filer.plan(self, item: Item) -> Plan {
   // The harm: an item vanishes, though no discard survived.
   claim result.home is not none or any decision in result.decisions {
     decision.action is :discard and decision.outcome is :planned
+  }
+
+  // The harm: storage that ignores case gets the item twice.
+  claim every a: Text {
+    every b: Text {
+      if result.delivers_to(a) and result.delivers_to(b) { not are_two_spellings(a, b) }
+    }
   }
 
   // The harm: a plan does something that the rule it names never said.
