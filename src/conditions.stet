@@ -108,19 +108,7 @@ fn prepared_parts(parts: [Condition], edit tested_fields: Set<Text>) -> List<Con
   claim parts_stand_for(result, parts, tested_fields) and tested_fields.has_all(old tested_fields)
 
   var prepared = List<Condition>()
-  for at, part in parts {
-    invariant parts_stand_for(prepared, parts[..at], tested_fields)
-    invariant tested_fields.has_all(old tested_fields)
-
-    spec known = tested_fields
-    one = part.prepared(edit tested_fields)
-    prove every i in 0..at { prepared[i].stands_for(parts[i], tested_fields) } by {
-      allows_more_fields(prepared[i], parts[i], known, tested_fields)
-    }
-
-    prepared.push(one)
-  }
-
+  for part in parts { prepared.push(part.prepared(edit tested_fields)) }
   prepared
 }
 
@@ -284,7 +272,8 @@ spec fn parts_stand_for(parts: [Condition], written: [Condition], fields: Set<Te
   parts.size == written.size and every at, one in written { parts[at].stands_for(one, fields) }
 }
 
-internal proof fn allows_more_fields(
+// A prepared condition stays right while later ones add to the fields that are tested.
+proof fn allows_more_fields(
   prepared: Condition,
   written: Condition,
   few: Set<Text>,

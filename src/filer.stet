@@ -6,7 +6,7 @@ import ./meaning { Seen, asked_by, mentions }
 import ./plan { Plan, keep_after_failure, reconcile }
 import ./precedence { Precedence }
 import ./rules { Rule, prepared_rules, rules_stand_for, run_rules }
-import ./validation { InvalidRules, are_two_spellings, are_valid, is_place, validate }
+import ./validation { InvalidRules, are_two_spellings, are_valid, validate }
 
 pub data RuleSet { default_place: Text, rules: List<Rule>, precedence: Precedence = Precedence {} }
 

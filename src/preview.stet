@@ -46,6 +46,11 @@ pub fn Preview.new(filer: Filer, items: [Item]) -> Preview fails RepeatedId {
       any j in 0..at { items[j].id == id }
     }
 
+    // No id has repeated so far. The proof takes a long search without this.
+    invariant every i in 0..at {
+      preview.plans.has(items[i].id) and every j in 0..i { items[j].id != items[i].id }
+    }
+
     preview.add(item.id, filer.plan(item))
   }
 

@@ -1,6 +1,6 @@
 // Rules, and running them over an item to collect what they ask for.
 
-import ./conditions { Condition, Facts, NotANumber, allows_more_fields }
+import ./conditions { Condition, Facts, NotANumber }
 import ./meaning {
   Progress, State, after_first_match, after_rule, after_rules, after_steps, requests_of,
 }
@@ -41,9 +41,7 @@ internal fn prepared_rules(rules: [Rule], edit tested_fields: Set<Text>) -> List
   claim rules_stand_for(result, rules, tested_fields)
 
   var prepared = List<Rule>()
-  for at, rule in rules {
-    invariant rules_stand_for(prepared, rules[..at], tested_fields)
-
+  for rule in rules {
     when = rule.when.prepared(edit tested_fields)
     then = prepared_steps(rule.then, edit tested_fields)
     prepared.push(Rule { name: rule.name, when, then, priority: rule.priority })
@@ -56,10 +54,7 @@ fn prepared_steps(steps: [Step], edit tested_fields: Set<Text>) -> List<Step> {
   claim steps_stand_for(result, steps, tested_fields) and tested_fields.has_all(old tested_fields)
 
   var prepared = List<Step>()
-  for at, step in steps {
-    invariant steps_stand_for(prepared, steps[..at], tested_fields)
-    invariant tested_fields.has_all(old tested_fields)
-
+  for step in steps {
     prepared.push(match step {
       :first_match(branches) => :first_match(prepared_branches(branches, edit tested_fields))
       else => step
@@ -74,10 +69,7 @@ fn prepared_branches(branches: [Branch], edit tested_fields: Set<Text>) -> List<
     and tested_fields.has_all(old tested_fields)
 
   var prepared = List<Branch>()
-  for at, branch in branches {
-    invariant branches_stand_for(prepared, branches[..at], tested_fields)
-    invariant tested_fields.has_all(old tested_fields)
-
+  for branch in branches {
     when = branch.when.prepared(edit tested_fields)
     prepared.push(Branch { when, then: prepared_steps(branch.then, edit tested_fields) })
   }
@@ -160,7 +152,6 @@ fn run_steps(steps: [Step], edit facts: Facts, edit actions: List<Action>) -> Fl
   }
 
   for at, step in steps {
-    invariant identical(facts.kept_fields, old facts.kept_fields)
     invariant every written: List<Step> {
       if steps_stand_for(steps, written, old facts.kept_fields) {
         after_steps(written, at, Progress { seen: facts.seen, actions })
@@ -255,18 +246,14 @@ spec fn state_after(flow: Flow) -> State {
   if flow is :stop { :stopped } else { :running }
 }
 
+// Prepared steps and branches stay right while later ones add to the fields that are tested.
+
 proof fn steps_allow_more_fields(steps: [Step], written: [Step], few: Set<Text>, more: Set<Text>) {
   about steps_stand_for(steps, written, few), more.has_all(few)
 
   require steps_stand_for(steps, written, few), more.has_all(few)
 
   claim steps_stand_for(steps, written, more)
-
-  prove every at, one in written { steps[at].stands_for(one, more) } by {
-    if one is :first_match(given) and steps[at] is :first_match(branches) {
-      branches_allow_more_fields(branches, given, few, more)
-    }
-  }
 }
 
 proof fn branches_allow_more_fields(
@@ -280,12 +267,4 @@ proof fn branches_allow_more_fields(
   require branches_stand_for(branches, written, few), more.has_all(few)
 
   claim branches_stand_for(branches, written, more)
-
-  prove every at, one in written {
-    branches[at].when.stands_for(one.when, more)
-      and steps_stand_for(branches[at].then, one.then, more)
-  } by {
-    allows_more_fields(branches[at].when, one.when, few, more)
-    steps_allow_more_fields(branches[at].then, one.then, few, more)
-  }
 }

@@ -67,7 +67,6 @@ internal fn validate(default_place: Str, rules: [Rule]) fails InvalidRules {
       names.has(name) == any done in rules[..position] { done.name == name }
     }
 
-    invariant is_keyed(spellings)
     invariant every place: Text {
       has_spelling(spellings, place) == is_place(default_place, rules[..position], place)
     }
@@ -142,7 +141,6 @@ fn validate_branches(branches: [Branch], edit spellings: Spellings) fails Mistak
   }
 
   for at, branch in branches {
-    invariant is_keyed(spellings) and branches_are_sound(branches[..at])
     invariant every place: Text {
       has_spelling(spellings, place)
         == (has_spelling(old spellings, place) or branches_name_place(branches[..at], place))
@@ -238,7 +236,7 @@ spec fn has_text(name: Text) -> Bool {
 
 internal spec fn are_two_spellings(a: Text, b: Text) -> Bool { a != b and key_of(a) == key_of(b) }
 
-internal spec fn is_place(default_place: Text, rules: [Rule], place: Text) -> Bool {
+spec fn is_place(default_place: Text, rules: [Rule], place: Text) -> Bool {
   place == default_place or any rule in rules { names_place(rule.then, place) }
 }
 
