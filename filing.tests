@@ -46,6 +46,12 @@ test "priorities and the rule set's precedence settle a clash" {
   expect plan_with([file, drop], Precedence { kind: :discard_wins }).home is none
 }
 
+test "a rule that gives no priority has 0" {
+  file = rule("file", [:move_to("Bills")])
+  other = Rule { ..rule("other", [:move_to("Other")]), priority: 0 }
+  expect plan_with([file, other]).home == "Bills" and plan_with([other, file]).home == "Other"
+}
+
 test "a failure undoes the earlier rules too, and lists what they asked for" {
   big = Rule { name: "big", when: :field("size", :above(9.0)), then: [:label("big")] }
   plan = plan_with([rule("drop", [:copy_to("A"), :discard]), big, rule("last", [:label("z")])])

@@ -37,6 +37,13 @@ test "a preview lists what lands where, and one item's labels or failure don't r
   expect preview.plans.values() == items.map(item => uploads().plan(item))
 }
 
+test "a preview lists its items in the order of the batch" {
+  items = [upload("z", "0"), upload("y", "?"), upload("a", "0"), upload("b", "?"), upload("m", "0")]
+  preview = Preview.new(uploads(), items)
+  expect preview.plans.keys() == ["z", "y", "a", "b", "m"]
+  expect preview.discarded() == ["z", "a", "m"] and preview.failed() == ["y", "b"]
+}
+
 expect Preview.new(uploads(), []).places.is_empty()
 
 test "a batch that has an id twice is refused" {

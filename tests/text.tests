@@ -90,6 +90,12 @@ test "every test on text ignores case and the encoding of accents, but not accen
   expect passes(search, "Grün") and passes(search, "gru\u{308}n") and not passes(search, "grun")
 }
 
+test "a letter is the same however it's encoded, and isn't one that only looks like it" {
+  expect passes(:equals("İ"), "I\u{307}") and passes(:equals("k"), "\u{212a}")
+  expect not passes(:equals("m2"), "m²")
+  expect passes(:above(1.0), "2") and not passes(:above(1.0), "10²")
+}
+
 test "unlike a name, a value that has ß isn't the same as one that has ss" {
   expect passes(:equals("STRAẞE"), "Straße") and not passes(:equals("STRASSE"), "Straße")
 }
