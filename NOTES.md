@@ -21,6 +21,8 @@ SPEC.md is a short brief. These are the readings that the package takes.
 5. Every action that my rules asked for is in the plan, as planned or canceled, with its rule's name.
 6. Rules run in my order: a later rule sees earlier labels, and nothing runs after a stop.
 7. The preview shows exactly what the items' own plans would do.
+8. A rule set with a slip that README.md lists is refused, wherever the slip is, and no other is.
+9. Rules that I've saved read back as they were.
 
 ## Other rules that a user would notice
 - A move that loses a clash delivers nothing. It doesn't become a copy.
@@ -36,6 +38,5 @@ SPEC.md is a short brief. These are the readings that the package takes.
   such value in a repeated field fails the rule, even if another value passes.
 - A failure names a field in lower case, and never quotes the item's value.
 - `:any_of([])` is allowed and is false, so that a block list can be empty.
-- Rules in JSON nest to the 256 levels that Stet's JSON library allows, where each condition, step
-  and branch is a level. That's 255 groups around a test, or 127 nested `first_match` steps. Deeper
-  rules still run, but `to_json` and `from_json` both refuse them.
+- The 256 levels of JSON are what Stet's library allows. That's 255 groups around a test, or 127
+  nested `first_match` steps. Deeper rules still run, but can't be saved or read.

@@ -82,6 +82,8 @@ members:
   {"name": "big", "when": {"field": ["size", {"above": 1000}]}, "then": [{"move_to": "Cold"}, "stop"]}
 ]}
 ```
+Both fail on rules that nest more than 256 levels deep, where each condition, step and branch is a
+level.
 
 ## Plans and previews
 | In a `Plan` | What it is |
@@ -97,21 +99,38 @@ that are `discarded()` or have `failed()`. It refuses a batch that has an id twi
 100,000 items under 200 rules takes about a second.
 
 ## What's proved
+src/meaning.stet says what rules mean, as you wrote them, and the proofs compare the code with that.
+For every rule set and item:
+
+- `Filer.new` accepts a rule set exactly when it has none of the slips listed above, at any depth.
+- Rules run in your order, with your names, priorities and steps. A condition looks at the item's
+  own fields and labels and at the labels added before it, only the first branch that holds runs,
+  and nothing runs after a stop or a failure. Planning always ends.
+- A plan has one decision for each action that's reached, in order, under its rule's name. That
+  action is written in that rule.
 - An item stays in the default place unless a planned action moves or discards it. Each copy and
   label comes from a planned action too, and each planned action shows in the plan's result.
-- No place is among a plan's destinations twice, where places are compared exactly.
-- A plan has a failure exactly when a rule failed, and then it only keeps the item.
-- No rule runs after one that stopped or failed, and planning always ends.
-- Every action that running the rules collected has a decision, with the rule's name that was
-  collected with it. Unless a rule failed, the move or discard that survives is the one with
-  precedence, and every place that a copy was asked for gets the item.
+- No place is among a plan's destinations twice, even in another spelling. No label is added twice,
+  or to an item that has it.
+- A plan has a failure exactly when a rule aborts or compares a value that isn't a number. It then
+  names that rule and the cause, cancels every action, and only keeps the item.
+- Unless a rule failed, the move or discard that survives is the one with precedence, every place
+  that a copy was asked for gets the item, and each new label is added if the item lands
+  anywhere. Each action that's merged or canceled has the right reason, with the rule responsible.
 - A preview holds each item's own plan, and lists an item once under each of that plan's
-  destinations, and nowhere else.
+  destinations, and nowhere else. `discarded()` and `failed()` have just the items that they should.
+- Whatever `to_json` writes, `from_json` reads back as the same rule set.
 
-The rest is only tested, by examples, and most of it against a plain model on random rules: what
-conditions match, when a rule fails, which steps run, that an action is collected with its own rule's
-name and priority, which labels are added, the reason given for a merged or canceled action, a
-preview's `discarded()` and `failed()`, what `Filer.new` refuses, and JSON.
+**Where the proofs stop.** They're about calls that return, so not those that run out of memory or
+stack, and they assume the claims of Stet's own libraries. The code and its definition share four
+helpers, so what these do is only tested, by examples: which names are the same
+(`unicode.name_key`), how text ignores case and encoding (`fold`), what counts as a number
+(`to_number`), and what a pattern matches (`glob.matches_wildcard`).
 
-Two things are checked at run time, and would panic: an assertion that a clash has a winner, and the
-stack, for rules nested far beyond the 10,000 levels that are tested.
+**Also only tested:** which rule and mistake a refusal names, the default priority and precedence,
+the order of a plan's copies and labels and of a preview's lists, the JSON format, its refusal of
+unknown members and its limit of 256 levels, and some of the wording of messages. Whole plans and
+previews are compared with a separate plain model too, on random rules.
+
+**Checked at run time,** and would panic: an assertion that a clash has a winner, and the stack, for
+rules nested far beyond the 10,000 levels that are tested.
