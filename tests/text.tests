@@ -96,6 +96,14 @@ test "a letter is the same however it's encoded, and isn't one that only looks l
   expect passes(:above(1.0), "2") and not passes(:above(1.0), "10²")
 }
 
+test "a search doesn't find a letter without its accent, whatever the letter" {
+  // In Yoruba, the first is "husband" and the second is "vehicle".
+  words: List<(Text, Text)> = [("ọkọ", "ọkọ\u{300}"), ("ALI", "ALİ"), ("cafe", "café")]
+  (plain, accented) = each(words)
+  expect not passes(:contains(plain), accented) and not passes(:starts_with(plain), accented)
+  expect passes(:contains(accented), accented) and passes(:contains(plain), "{accented} {plain}")
+}
+
 test "unlike a name, a value that has ß isn't the same as one that has ss" {
   expect passes(:equals("STRAẞE"), "Straße") and not passes(:equals("STRASSE"), "Straße")
 }
