@@ -4,6 +4,7 @@
 import glob
 import unicode
 import ./conditions { Condition, FieldTest, Item, fold, to_number }
+import ./letters { splits_letter }
 import ./precedence { Action, Request }
 import ./rules { Branch, Cause, Failure, Rule, Step }
 
@@ -172,15 +173,22 @@ internal spec fn is_match(field_test: FieldTest, value: Str) -> Bool {
   match field_test {
     :exists => true
     :equals(text) => value == folded(text)
-    :contains(text) => value.contains(folded(text))
-    :starts_with(text) => value.starts_with(folded(text))
-    :ends_with(text) => value.ends_with(folded(text))
+    :contains(text) => any at in 0..=value.size { has_letters_at(value, folded(text), at) }
+    :starts_with(text) => has_letters_at(value, folded(text), 0)
+    :ends_with(text) => has_letters_at(value, folded(text), value.size - folded(text).size)
     :matches(pattern) => fits_pattern(value, folded(pattern))
     :below(limit) => to_number(value) is some(number) and number < limit
     :at_most(limit) => to_number(value) is some(number) and number <= limit
     :at_least(limit) => to_number(value) is some(number) and number >= limit
     :above(limit) => to_number(value) is some(number) and number > limit
   }
+}
+
+// The text is at this position in the value, and takes no letter there without all of its accents.
+internal spec fn has_letters_at(value: Str, text: Str, at: Int) -> Bool {
+  appears_at(value, text, at)
+    and not splits_letter(value, at)
+    and not splits_letter(value, at + text.size)
 }
 
 // A proof allows that building text may run out of memory. These have a value even then.
