@@ -2,6 +2,7 @@
 
 import glob
 import unicode
+import ./letters
 import ./meaning { Seen, answer_of, field_answer, folded, is_match, is_untestable, key_of }
 
 // A message, an upload, a task or anything else that gets filed.
@@ -207,9 +208,9 @@ fn FieldTest.passes(self, value: Str) -> Bool? {
   match self {
     :exists => true
     :equals(text) => value == text
-    :contains(text) => value.contains(text)
-    :starts_with(text) => value.starts_with(text)
-    :ends_with(text) => value.ends_with(text)
+    :contains(text) => letters.contains(value, text)
+    :starts_with(text) => letters.starts_with(value, text)
+    :ends_with(text) => letters.ends_with(value, text)
     :matches(pattern) => glob.matches_wildcard(pattern, value)
     :below(limit) => (try to_number(value)) < limit
     :at_most(limit) => (try to_number(value)) <= limit

@@ -1,6 +1,39 @@
 // Searching text by whole letters. Some accented letters take several Chars even when they've been
 // composed, and a search must treat those as it treats "é".
 
+import ./meaning { has_letters_at }
+
+internal fn starts_with(value: Str, text: Str) -> Bool {
+  claim result == has_letters_at(value, text, 0)
+
+  value.starts_with(text) and not splits_letter(value, text.size)
+}
+
+internal fn ends_with(value: Str, text: Str) -> Bool {
+  claim result == has_letters_at(value, text, value.size - text.size)
+
+  value.ends_with(text) and not splits_letter(value, value.size - text.size)
+}
+
+internal fn contains(value: Str, text: Str) -> Bool {
+  claim result == any at in 0..=value.size { has_letters_at(value, text, at) }
+
+  var start = 0
+  while start <= value.size {
+    invariant 0 <= start and every at in 0..start { not has_letters_at(value, text, at) }
+    decreases value.size + 1 - start
+
+    found = start + (value.bytes[start..].find_bytes(text) else return false)
+    if not splits_letter(value, found) and not splits_letter(value, found + text.size) {
+      return true
+    }
+
+    start = found + 1
+  }
+
+  false
+}
+
 // Whether this position is between a letter and one of its accents.
 internal fn splits_letter(text: Str, at: Int) -> Bool {
   at > 0 and text.bytes.decode_char(at) is some((next, _)) and is_accent(next)

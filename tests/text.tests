@@ -104,6 +104,13 @@ test "a search doesn't find a letter without its accent, whatever the letter" {
   expect passes(:contains(accented), accented) and passes(:contains(plain), "{accented} {plain}")
 }
 
+test "a search still finds text before a mark that isn't an accent" {
+  // These end in invisible padding, an emoji's style, a skin tone and a vowel sign.
+  words: List<(Text, Text)> = [("sale", "\u{34f}"), ("❤", "\u{fe0f}"), ("👍", "🏽"), ("भारत", "ीय")]
+  (text, rest) = each(words)
+  expect passes(:contains(text), text + rest) and passes(:starts_with(text), text + rest)
+}
+
 test "unlike a name, a value that has ß isn't the same as one that has ss" {
   expect passes(:equals("STRAẞE"), "Straße") and not passes(:equals("STRASSE"), "Straße")
 }
