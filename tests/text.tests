@@ -111,6 +111,16 @@ test "a search still finds text before a mark that isn't an accent" {
   expect passes(:contains(text), text + rest) and passes(:starts_with(text), text + rest)
 }
 
+test "a ? in a pattern is one letter, with its accents" {
+  letter = each("é", "İ", "ᾳ", "\u{9df}", "ọ\u{300}")
+  expect passes(:matches("?"), letter) and not passes(:matches("??"), letter)
+  expect passes(:matches("?stanbul"), "{letter}stanbul")
+}
+
+test "a * in a pattern doesn't take a letter's accent" {
+  expect passes(:matches("ọkọ*"), "ọkọ mi") and not passes(:matches("ọkọ*"), "ọkọ\u{300} mi")
+}
+
 test "unlike a name, a value that has ß isn't the same as one that has ss" {
   expect passes(:equals("STRAẞE"), "Straße") and not passes(:equals("STRASSE"), "Straße")
 }
