@@ -1,0 +1,119 @@
+// Compares the tests on text with a model that works on lists of letters. The model never looks
+// inside a letter, so it can't take one apart.
+
+import filing { FieldTest, Filer, Item, Rule, RuleSet }
+import random { Rng }
+import unicode
+
+// The spellings in a row are one letter, and each row is a different letter.
+const alphabet: List<List<Text>> = [
+  ["i", "I"],
+  ["İ", "I\u{307}", "i\u{307}"],
+  ["í", "I\u{301}"],
+  ["ọ", "O\u{323}"],
+  ["ọ\u{300}", "Ò\u{323}", "o\u{323}\u{300}"],
+  ["ọ\u{300}\u{304}"],
+  ["α", "Α"],
+  ["ι", "Ι"],
+  ["ᾳ", "ᾼ", "α\u{345}"],
+  ["\u{9af}"],
+  ["\u{9df}", "\u{9af}\u{9bc}"],
+  ["*"],
+  ["?"],
+  [`\`],
+]
+
+// A letter goes by its row in the alphabet.
+type Piece = any_text | any_letter | letter(Int)
+
+fn passes(field_test: FieldTest, value: Str) -> Bool {
+  rules = [Rule { name: "r", when: :field("f", field_test), then: [:move_to("Found")] }]
+  item = Item { id: "1", fields: [("f", value)] }
+  Filer.new(RuleSet { default_place: "Inbox", rules }).plan(item).home == "Found"
+}
+
+fn model_fits(pieces: [Piece], word: [Int]) -> Bool {
+  first = pieces.first() else return word.is_empty()
+  match first {
+    :any_text => model_fits(pieces[1..], word) or (word.size > 0 and model_fits(pieces, word[1..]))
+    :any_letter => word.size > 0 and model_fits(pieces[1..], word[1..])
+    :letter(row) => word.first() == row and model_fits(pieces[1..], word[1..])
+  }
+}
+
+// Three rows that are next to each other, so that their letters are alike and often repeat.
+fn draw_word(edit rng: Rng, first_row: Int, size: Int) -> List<Int> {
+  List.filled_by(size, _ => (first_row + rng.below(3)) % alphabet.size)
+}
+
+fn spell(edit rng: Rng, word: [Int]) -> Text {
+  word.map(row => alphabet[row][rng.below(alphabet[row].size)]).join("")
+}
+
+fn spell_pattern(edit rng: Rng, pieces: [Piece]) -> Text {
+  var pattern = ""
+  for piece in pieces {
+    match piece {
+      :any_text => pattern.add("*")
+      :any_letter => pattern.add("?")
+      :letter(row) => {
+        letter = spell(edit rng, [row])
+        if `*?\`.contains(letter) or rng.below(4) == 0 { pattern.add(`\`) }
+        pattern.add(letter)
+      }
+    }
+  }
+
+  pattern
+}
+
+test "a pattern matches by whole letters" (seed: u64) {
+  var rng = random.new(seed)
+  for first_row in 0..alphabet.size {
+    word = draw_word(edit rng, first_row, rng.below(7))
+    pieces = draw_word(edit rng, first_row, rng.below(6)).map(row => match rng.below(4) {
+      0 => Piece.any_text
+      1 => Piece.any_letter
+      else => Piece.letter(row)
+    })
+
+    expect passes(:matches(spell_pattern(edit rng, pieces)), spell(edit rng, word))
+      == model_fits(pieces, word)
+  }
+}
+
+test "a search finds whole letters" (seed: u64) {
+  var rng = random.new(seed)
+  for first_row in 0..alphabet.size {
+    word = draw_word(edit rng, first_row, rng.below(7))
+    sought = draw_word(edit rng, first_row, 1 + rng.below(2))
+    value = spell(edit rng, word)
+    text = spell(edit rng, sought)
+    pieces = sought.map(row => Piece.letter(row))
+    rest: List<Piece> = [:any_text]
+    expect passes(:equals(text), value) == model_fits(pieces, word)
+    expect passes(:starts_with(text), value) == model_fits(pieces + rest, word)
+    expect passes(:ends_with(text), value) == model_fits(rest + pieces, word)
+    expect passes(:contains(text), value) == model_fits(rest + pieces + rest, word)
+  }
+}
+
+// Unicode encodes a few of these as a character and a mark that isn't an accent (see NOTES.md).
+fn may_be_two_characters(c: Char) -> Bool {
+  is_musical = c is '\u{1d100}'..='\u{1d1ff}'
+  (unicode.script(c) is :hebrew | :tibetan or is_musical) and unicode.nfc("{c}").char_count() > 1
+}
+
+test "every character in Unicode is one ?" {
+  set_time_limit(120s)
+  rules = [Rule { name: "r", when: :field("f", :matches("?")), then: [:move_to("Found")] }]
+  filer = Filer.new(RuleSet { default_place: "Inbox", rules })
+  var missed = List<Char>()
+  for code in 0..=0x10ffff {
+    c = Char.of(u32(code)) else continue
+    if may_be_two_characters(c) { continue }
+    if filer.plan(Item { id: "1", fields: [("f", "{c}")] }).home != "Found" { missed.push(c) }
+  }
+
+  expect missed == []
+}
