@@ -33,6 +33,9 @@ SPEC.md is a short brief. These are the readings that the package takes.
 - A label keeps its first spelling, and one that the item already has isn't added again.
 - Names ignore whitespace at their ends, and values don't, unless they're read as numbers. Accents
   count, but how they're encoded doesn't.
+- A letter and its accents are one character. A search finds all of it or none, and so does a `?`.
+  That's for Latin, Greek and Cyrillic accents, and the dot in letters such as "য়". Any other mark,
+  such as a vowel sign, a Hebrew point or an emoji's skin tone, is a character of its own.
 - "ß" is "ss" in a label or a field's name, and not in a value. Rule names are compared exactly.
 - Numbers are 64-bit floats, exact to 15 digits. "1,000", "12 kB", "nan" and "" aren't numbers. One
   such value in a repeated field fails the rule, even if another value passes.

@@ -1,6 +1,5 @@
 // Items, and the conditions that rules test them with.
 
-import glob
 import unicode
 import ./letters
 import ./meaning { Seen, answer_of, field_answer, folded, is_match, is_untestable, key_of }
@@ -83,7 +82,11 @@ internal fn Facts.add_label(edit self, label: Text) {
 
 internal fn fold(text: Str) -> Text {
   if text.is_ascii() { return text.lower_ascii() }
-  unicode.nfc(unicode.fold_simple(unicode.nfd(text)))
+
+  // Folding would turn this accent, which is under "ᾳ", into the letter "ι".
+  iota_below = "\u{345}"
+  runs = unicode.nfd(text).split_text(iota_below).map(run => unicode.fold_simple(run))
+  unicode.nfc(runs.join(iota_below))
 }
 
 // Returns the condition with its names and text in the form that Facts has, so that this is done
@@ -211,7 +214,7 @@ fn FieldTest.passes(self, value: Str) -> Bool? {
     :contains(text) => letters.contains(value, text)
     :starts_with(text) => letters.starts_with(value, text)
     :ends_with(text) => letters.ends_with(value, text)
-    :matches(pattern) => glob.matches_wildcard(pattern, value)
+    :matches(pattern) => letters.matches(value, pattern)
     :below(limit) => (try to_number(value)) < limit
     :at_most(limit) => (try to_number(value)) <= limit
     :at_least(limit) => (try to_number(value)) >= limit

@@ -1,10 +1,9 @@
 // What rules mean, as the user wrote them. The claims compare the code with these definitions, so
 // they're kept apart from it, and know nothing of prepared rules or of Facts.
 
-import glob
 import unicode
 import ./conditions { Condition, FieldTest, Item, fold, to_number }
-import ./letters { splits_letter }
+import ./letters { matches, splits_letter }
 import ./precedence { Action, Request }
 import ./rules { Branch, Cause, Failure, Rule, Step }
 
@@ -202,5 +201,5 @@ internal spec fn folded(text: Text) -> Text {
 }
 
 spec fn fits_pattern(value: Str, pattern: Str) -> Bool {
-  glob.matches_wildcard(pattern, value) returns _ and glob.matches_wildcard(pattern, value)
+  matches(value, pattern) returns _ and matches(value, pattern)
 }
