@@ -21,6 +21,7 @@ internal fn contains(value: Str, text: Str) -> Bool {
 
   var start = 0
   while start <= value.size {
+    // Every earlier occurrence split a letter. The next may overlap it, so only a byte is skipped.
     invariant 0 <= start and every at in 0..start { not has_letters_at(value, text, at) }
     decreases value.size + 1 - start
 
