@@ -69,11 +69,14 @@ Rules run in order. Each has a name of its own, a condition (`when`), steps (`th
 **Clashes** between moves and discards go to the rule with the higher `priority` (0 by default). A
 tie goes by the rule set's `precedence`: first its `kind` (`:move_wins`, `:discard_wins` or
 `:neither`), and then its `order` (`:earlier_wins` or `:later_wins`). By default a move beats a
-discard, and the earlier move wins. To protect an item, move it to the default place.
+discard, and the earlier move wins. To protect an item, move it to the default place in a rule that
+has the highest priority and comes before any stop.
 
 **`Filer.new` refuses** a blank or repeated rule name, a blank place, label or field name, a place
-that's spelled two ways, a NaN limit, and an unfinished condition that would catch everything, such
-as `:all_of([])` or `:contains("")`.
+that's spelled two ways, a NaN limit, an empty `:all_of` or `:none_of`, and empty text in
+`:contains`, `:starts_with` or `:ends_with`. Other conditions that catch everything are accepted,
+such as `:matches("**")` or `:none_of([:any_of([])])`. Two spellings of a place differ only in case,
+in whitespace at their ends or in how accents are encoded, so "Inbox/" and "Inbox" are two places.
 
 **To store rules,** use `rule_set.to_json()` and `RuleSet.from_json(text)`, which refuses unknown
 members:
@@ -110,8 +113,9 @@ For every rule set and item:
   action is written in that rule.
 - An item stays in the default place unless a planned action moves or discards it. Each copy and
   label comes from a planned action too, and each planned action shows in the plan's result.
-- No place is among a plan's destinations twice, even in another spelling. No label is added twice,
-  or to an item that has it.
+- `:contains`, `:starts_with` and `:ends_with` never find a letter without its accents.
+- No place is among a plan's destinations twice, even in another spelling as described above. No
+  label is added twice, or to an item that has it.
 - A plan has a failure exactly when a rule aborts or compares a value that isn't a number. It then
   names that rule and the cause, cancels every action, and only keeps the item.
 - Unless a rule failed, the move or discard that survives is the one with precedence, every place
@@ -122,15 +126,17 @@ For every rule set and item:
 - Whatever `to_json` writes, `from_json` reads back as the same rule set.
 
 **Where the proofs stop.** They're about calls that return, so not those that run out of memory or
-stack, and they assume the claims of Stet's own libraries. The code and its definition share four
-helpers, so what these do is only tested, by examples: which names are the same
-(`unicode.name_key`), how text ignores case and encoding (`fold`), what counts as a number
-(`to_number`), and what a pattern matches (`glob.matches_wildcard`).
+stack, and they assume the claims of Stet's own libraries. The code and its definition share some
+helpers, so what these do is only tested: which names are blank or the same (`unicode.trim` and
+`unicode.name_key`), how text ignores case and encoding (`fold`), which marks are accents
+(`splits_letter`), what counts as a number (`to_number`), and what a pattern matches
+(`letters.matches`).
 
 **Also only tested:** which rule and mistake a refusal names, the default priority and precedence,
 the order of a plan's copies and labels and of a preview's lists, the JSON format, its refusal of
 unknown members and its limit of 256 levels, and some of the wording of messages. Whole plans and
-previews are compared with a separate plain model too, on random rules.
+previews are compared with a separate plain model too, on random rules, and so are searches and
+patterns, on random accented words.
 
 **Checked at run time,** and would panic: an assertion that a clash has a winner, and the stack, for
 rules nested far beyond the 10,000 levels that are tested.
