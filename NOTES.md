@@ -11,6 +11,18 @@ SPEC.md is a short brief. These are the readings that the package takes.
   `abort` step. A missing field isn't a failure: tests on it are false.
 - **Are "Archive" and "archive" one destination?** That depends on the caller's storage, so rules
   that spell a place both ways are refused.
+- **What about "Inbox/", or "Inbox" with an invisible character?** Each is another place, so storage
+  that takes it for "Inbox" gets the item twice. The caller could supply its own key for places.
+- **Should more conditions that catch everything be refused?** `:none_of([:any_of([])])` and
+  `:matches("**")` are accepted, so an empty allow list or search box can discard every item.
+  Refusing the first would also refuse "not on my block list" while that list is empty.
+- **Should a number of over 15 digits fail the rule?** It's rounded without a warning, so a rule can
+  take one long id for its neighbor.
+- **Should text follow German or Turkish rules of case?** It doesn't. "Maße" and "Masse" are one
+  field or label, "STRASSE" isn't found in "Straße", and "Işık" and "IŞIK" are two places.
+- **Should a `?` take a whole emoji or syllable?** It takes a character and its accents, so "👍🏽"
+  needs two.
+- **Should rules named "a" and "a " be refused?** They're accepted, though they look alike in a plan.
 
 ## Rules that must always hold
 1. My item stays in the default place unless a surviving action moves or discards it.
