@@ -199,6 +199,7 @@ spec fn are_sound(rules: [Rule]) -> Bool {
     has_text(rule.name)
       and is_sound(rule.when)
       and steps_are_sound(rule.then)
+      and not discards_by_slip(rule)
       and every j in 0..i { rules[j].name != rule.name }
   }
 }
@@ -228,6 +229,32 @@ spec fn is_sound(condition: Condition) -> Bool {
     :field(name, :below(limit) | :at_most(limit) | :at_least(limit) | :above(limit)) =>
       has_text(name) and not limit.is_nan()
   }
+}
+
+spec fn discards_by_slip(rule: Rule) -> Bool {
+  mentions(rule.then, :discard) and (has_catch_all(rule.when) or steps_have_catch_all(rule.then))
+}
+
+spec fn steps_have_catch_all(steps: [Step]) -> Bool {
+  any step in steps {
+    step is :first_match(branches) and any branch in branches {
+      has_catch_all(branch.when) or steps_have_catch_all(branch.then)
+    }
+  }
+}
+
+spec fn has_catch_all(condition: Condition) -> Bool {
+  match condition {
+    :none_of(_) if is_only_groups(condition) => true
+    :all_of(parts) | :any_of(parts) | :none_of(parts) => any part in parts { has_catch_all(part) }
+    :field(_, :matches(pattern)) => pattern != "" and every byte in pattern.bytes { byte == '*' }
+    :always | :has_label(_) | :field(_, _) => false
+  }
+}
+
+spec fn is_only_groups(condition: Condition) -> Bool {
+  condition is :all_of(parts) | :any_of(parts) | :none_of(parts)
+    and every part in parts { is_only_groups(part) }
 }
 
 spec fn has_text(name: Text) -> Bool {
