@@ -13,9 +13,6 @@ SPEC.md is a short brief. These are the readings that the package takes.
   that spell a place both ways are refused.
 - **What about "Inbox/", or "Inbox" with an invisible character?** Each is another place, so storage
   that takes it for "Inbox" gets the item twice. The caller could supply its own key for places.
-- **Should more conditions that catch everything be refused?** `:none_of([:any_of([])])` and
-  `:matches("**")` are accepted, so an empty allow list or search box can discard every item.
-  Refusing the first would also refuse "not on my block list" while that list is empty.
 - **Should a number of over 15 digits fail the rule?** It's rounded without a warning, so a rule can
   take one long id for its neighbor.
 - **Should text follow German or Turkish rules of case?** It doesn't. "Maße" and "Masse" are one
@@ -53,5 +50,7 @@ SPEC.md is a short brief. These are the readings that the package takes.
   such value in a repeated field fails the rule, even if another value passes.
 - A failure names a field in lower case, and never quotes the item's value.
 - `:any_of([])` is allowed and is false, so that a block list can be empty.
+- A rule counts as having a discard even if that step could never run, or is in another branch than
+  the slip.
 - The 256 levels of JSON are what Stet's library allows. That's 255 groups around a test, or 127
   nested `first_match` steps. Deeper rules still run, but can't be saved or read.

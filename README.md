@@ -74,9 +74,17 @@ has the highest priority and comes before any stop.
 
 **`Filer.new` refuses** a blank or repeated rule name, a blank place, label or field name, a place
 that's spelled two ways, a NaN limit, an empty `:all_of` or `:none_of`, and empty text in
-`:contains`, `:starts_with` or `:ends_with`. Other conditions that catch everything are accepted,
-such as `:matches("**")` or `:none_of([:any_of([])])`. Two spellings of a place differ only in case,
-in whitespace at their ends or in how accents are encoded, so "Inbox/" and "Inbox" are two places.
+`:contains`, `:starts_with` or `:ends_with`. In a rule that has a discard anywhere in its steps, it
+also refuses these, at any depth of the rule's condition or of its branches' conditions:
+- a `:none_of` with no `:always`, `:has_label` or `:field` inside it, such as the empty allow list
+  `:none_of([:any_of([])])`
+- a pattern that's one or more stars and nothing else, such as an empty search box's `**`
+
+It looks for no other way to catch everything. `:always` with a discard is accepted, and an empty
+allow list in an earlier branch or rule can still let every item reach a discard.
+
+Two spellings of a place differ only in case, in whitespace at their ends or in how accents are
+encoded, so "Inbox/" and "Inbox" are two places.
 
 **To store rules,** use `rule_set.to_json()` and `RuleSet.from_json(text)`, which refuses unknown
 members:

@@ -19,6 +19,9 @@ pub type Mistake =
   | empty_group
   | empty_search_text
   | limit_is_nan
+  // An empty allow list and an empty search box. A rule that has no discard may have these.
+  | discard_with_empty_none_of
+  | discard_with_only_stars
   // Storage that ignores case would get the item twice, and other storage needs both deliveries.
   | place_spelled_two_ways(Text, Text)
 
@@ -41,6 +44,10 @@ fn describe(mistake: Mistake) -> Text {
     :empty_group => "has an empty all_of or none_of, which every item would pass"
     :empty_search_text => "looks for empty text, which every value would pass"
     :limit_is_nan => "compares a field with NaN"
+    :discard_with_empty_none_of =>
+      "has a discard, and a none_of with only empty lists in it, which could catch every item"
+    :discard_with_only_stars =>
+      "has a discard, and a pattern of only stars, which every value would pass"
     :place_spelled_two_ways(first, second) => "spells the place \"{first}\" as \"{second}\""
   }
 }
@@ -84,6 +91,10 @@ fn validate_rule(rule: Rule, edit names: Set<Text>, edit spellings: Spellings) f
   if not names.add(rule.name) { fail :repeated_rule_name }
   validate_condition(rule.when)
   validate_steps(rule.then, edit spellings)
+  if has_discard(rule.then) {
+    _ = refuse_catch_all(rule.when)
+    refuse_catch_all_branches(rule.then)
+  }
 }
 
 fn validate_steps(steps: [Step], edit spellings: Spellings) fails Mistake {
@@ -178,6 +189,56 @@ fn validate_field_test(field_test: FieldTest) fails Mistake {
       fail :limit_is_nan
     }
   }
+}
+
+fn has_discard(steps: [Step]) -> Bool {
+  claim result == mentions(steps, :discard)
+
+  for step in steps {
+    if step is :discard { return true }
+    :first_match(branches) = step else continue
+    for branch in branches {
+      if has_discard(branch.then) { return true }
+    }
+  }
+
+  false
+}
+
+fn refuse_catch_all_branches(steps: [Step]) fails Mistake {
+  claim fails == steps_have_catch_all(steps)
+
+  for step in steps {
+    :first_match(branches) = step else continue
+    for branch in branches {
+      _ = refuse_catch_all(branch.when)
+      refuse_catch_all_branches(branch.then)
+    }
+  }
+}
+
+// Returns whether the condition has only groups in it, so that nested groups are read just once.
+fn refuse_catch_all(condition: Condition) -> Bool fails Mistake {
+  claim fails == has_catch_all(condition)
+  claim if succeeds { result == is_only_groups(condition) }
+
+  match condition {
+    :all_of(parts) | :any_of(parts) | :none_of(parts) => {
+      var has_only_groups = true
+      for part in parts {
+        if not refuse_catch_all(part) { has_only_groups = false }
+      }
+
+      if has_only_groups and condition is :none_of(_) { fail :discard_with_empty_none_of }
+      has_only_groups
+    }
+    :field(_, :matches(pattern)) if is_only_stars(pattern) => fail :discard_with_only_stars
+    :always | :has_label(_) | :field(_, _) => false
+  }
+}
+
+fn is_only_stars(pattern: Str) -> Bool {
+  not pattern.is_empty() and pattern.bytes.all(byte => byte == '*')
 }
 
 fn is_blank(name: Str) -> Bool { unicode.trim(name).is_empty() }

@@ -40,7 +40,8 @@ test "an unfinished condition that would catch every item is refused" {
 }
 
 test "an empty block list and a test for an empty value are fine" {
-  validate_nested(:any_of([]), [:discard])
+  validate("Inbox", [Rule { name: "r", when: :any_of([]), then: [:discard] }])
+  validate_nested(:any_of([]), [:move_to("Junk")])
   validate_nested(:field("subject", :equals("")), [:move_to("Inbox"), :copy_to("Inbox")])
 }
 
@@ -58,6 +59,15 @@ test "a place can't be spelled two ways, even if one is the default place" {
 test "a refusal says which rule to mend" {
   refusal = InvalidRules.in_rule(1, "b", :place_spelled_two_ways("Bills", "bills"))
   expect "{refusal}" == `rules[1] ("b") spells the place "Bills" as "bills"`
+}
+
+test "a refusal says which catch-all a discard has" {
+  expect "{InvalidRules.in_rule(0, "r", :discard_with_empty_none_of)}".starts_with(
+    `rules[0] ("r") has a discard, and a none_of with only empty lists`
+  )
+  expect "{InvalidRules.in_rule(0, "r", :discard_with_only_stars)}".starts_with(
+    `rules[0] ("r") has a discard, and a pattern of only stars`
+  )
 }
 
 // The condition itself, and the condition as the first and the last part of each kind of group.
@@ -119,6 +129,21 @@ test "a slip in a condition is refused wherever it is" {
   (slip, mistake) = each(slips)
   for placed in rules_around(slip, [:discard]) {
     expect refusal_of(placed) == :in_rule(1, "r", mistake)
+  }
+}
+
+test "a catch-all is refused wherever it is, but only in a rule that discards" {
+  slips: List<(Condition, Mistake)> = [
+    (:none_of([:any_of([]), :any_of([])]), :discard_with_empty_none_of),
+    (:field("f", :matches("*")), :discard_with_only_stars),
+  ]
+
+  (slip, mistake) = each(slips)
+  for placed in rules_around(slip, [:move_to("A")]) {
+    expect refusal_of(placed)
+      == if has_discard(placed.then) { InvalidRules.in_rule(1, "r", mistake) } else { none }
+    expect refusal_of(Rule { ..placed, then: placed.then + [Step.discard] })
+      == :in_rule(1, "r", mistake)
   }
 }
 

@@ -47,6 +47,17 @@ fn deep_nesting() -> Bool {
   filer_with([Rule { name: "deep", when, then: [step] }]).plan(Item { id: "1" }).home == "Deep"
 }
 
+// Only the last part of the innermost group tests anything, so a check has to read all of them.
+fn deep_discard() -> Bool {
+  var when = Condition.always, step = Step.discard
+  for _ in 0..10_000 {
+    when = :none_of([:any_of([]), when])
+    step = :first_match([Branch { when: :always, then: [step] }])
+  }
+
+  filer_with([Rule { name: "deep", when, then: [step] }]).plan(Item { id: "1" }).home is none
+}
+
 fn large_field() -> Bool {
   rule = Rule {
     name: "find",
@@ -70,5 +81,6 @@ fn main() {
   check_case("100,000 items under 200 rules", () => large_batch())
   check_case("100,000 rules that all apply", () => long_chain())
   check_case("10,000 levels of nesting", () => deep_nesting())
+  check_case("10,000 levels around a discard", () => deep_discard())
   check_case("a field of 12 MB", () => large_field())
 }

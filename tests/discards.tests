@@ -21,11 +21,11 @@ test "a discard of whatever isn't on an empty allow list is refused" {
     Condition.all_of([:field("from", :exists), :none_of([:all_of([:any_of([])])])]),
   )
 
-  expect plan_with([strangers(when)]) fails :in_rule(0, "strangers", _)
+  expect plan_with([strangers(when)]) fails :in_rule(0, "strangers", :discard_with_empty_none_of)
 }
 
 test "a discard of whatever an empty search box finds is refused" {
-  expect plan_with([search(each("**", "*"))]) fails :in_rule(0, "search", _)
+  expect plan_with([search(each("**", "*"))]) fails :in_rule(0, "search", :discard_with_only_stars)
 }
 
 test "a discard of whatever ends in a real star is accepted" {
