@@ -1,6 +1,7 @@
 // Which places are blank, and which are two spellings of one, as a user sees it.
 
 import filing { Decision, Filer, InvalidRules, Item, Plan, Rule, RuleSet, Step }
+import random { Rng }
 
 fn plan_with(rules: List<Rule>, default_place: Str = "Inbox") -> Plan {
   item = Item { id: "1", fields: [("from", "ann@example.com"), ("subject", "Hello")] }
@@ -50,4 +51,115 @@ test "a place that's spelled one way is given as it was written" {
   expect plan.destinations() == ["Bills/"]
   expect plan.decisions[1]
     == Decision { rule: "b", action: :copy_to("Bills/"), outcome: :merged("a") }
+}
+
+// The model starts from a folder and spells it at random, so it never has to read a spelling.
+
+// The spellings in a row are one name, and each row is a different name.
+const names: List<List<Text>> = [
+  ["bills", "Bills", "BILLS"],
+  ["bil ls"],
+  ["billsbills"],
+  [`bills\`],
+  ["café", "CAFÉ", "Cafe\u{301}"],
+  ["cafe"],
+  ["Straße", "STRASSE"],
+  ["."],
+]
+
+const spaces: List<Text> = [" ", "\t", "\n", "\u{a0}", "\u{3000}"]
+
+const invisibles: List<Text> = [
+  "\u{ad}",
+  "\u{200b}",
+  "\u{200c}",
+  "\u{200d}",
+  "\u{200e}",
+  "\u{200f}",
+  "\u{2060}",
+  "\u{feff}",
+]
+
+// Each name in the path goes by its row.
+data Folder { starts_with_slash: Bool, path: List<Int> }
+
+fn draw(edit rng: Rng, choices: [Text]) -> Text { choices[rng.below(choices.size)] }
+
+fn draw_run(edit rng: Rng, choices: [Text]) -> Text {
+  List.filled_by(rng.below(4), _ => draw(edit rng, choices)).join("")
+}
+
+// Three rows that are next to each other, so that the folders are alike and often the same.
+fn draw_folder(edit rng: Rng, first_row: Int) -> Folder {
+  path = List.filled_by(rng.below(3), _ => (first_row + rng.below(3)) % names.size)
+  Folder { starts_with_slash: path.is_empty() or rng.below(2) == 0, path }
+}
+
+fn spell(edit rng: Rng, folder: Folder) -> Text {
+  var visible = draw_run(edit rng, spaces)
+  if folder.starts_with_slash { visible.add("/" + draw_run(edit rng, ["/"])) }
+  for at, row in folder.path {
+    if at > 0 { visible.add("/" + draw_run(edit rng, ["/"])) }
+    visible.add(draw(edit rng, names[row]))
+  }
+
+  for _ in 0..2 {
+    visible.add(draw_run(edit rng, ["/"]) + draw_run(edit rng, spaces))
+  }
+
+  var spelling = draw_run(edit rng, invisibles)
+  for c in visible.chars {
+    spelling.push_char(c)
+    if rng.below(4) == 0 { spelling.add(draw_run(edit rng, invisibles)) }
+  }
+
+  spelling
+}
+
+test "no folder gets an item twice, and two folders both get it" (seed: u64) {
+  var rng = random.new(seed)
+  for first_row in 0..names.size {
+    folder = draw_folder(edit rng, first_row)
+    other = if rng.below(3) == 0 { folder } else { draw_folder(edit rng, first_row) }
+    first = spell(edit rng, folder)
+    second = spell(edit rng, other)
+    if folder != other {
+      expect move_and_copy(first, second).destinations() == [first, second]
+    } else if first != second {
+      expect refusal_of(first, second) == two_spellings(first, second)
+      expect plan_with([rule("a", :copy_to(second))], first) fails :in_rule(
+        0,
+        "a",
+        :place_spelled_two_ways(_, _),
+      )
+    }
+
+    expect move_and_copy(first, first).destinations() == [first]
+    expect plan_with([], first).destinations() == [first]
+  }
+}
+
+test "any mix of whitespace and invisible characters is a blank place" (seed: u64) {
+  var rng = random.new(seed)
+  blank = draw_run(edit rng, spaces + invisibles)
+  expect plan_with([], blank) fails :blank_default_place
+  expect refusal_of(blank, "Bills") == :in_rule(0, "a", :blank_place)
+  expect refusal_of("Bills", blank) == :in_rule(1, "b", :blank_place)
+}
+
+test "no other character in Unicode is ignored inside a place" {
+  set_time_limit(120s)
+  var ignored = List<Text>()
+  for code in 0..=0x10ffff {
+    c = Char.of(u32(code)) else continue
+    if refusal_of("12", "1{c}2") is not none { ignored.push("{c}") }
+  }
+
+  expect ignored == invisibles
+}
+
+test "whitespace beside a slash counts, unless it's at an end" {
+  pairs: List<(Text, Text)> = [("a/b", "a /b"), ("a/b", "a/ b"), ("a/b", "a/ /b"), ("/a", "/ /a")]
+  (first, second) = each(pairs)
+  expect move_and_copy(first, second).destinations() == [first, second]
 }
