@@ -9,10 +9,6 @@ SPEC.md is a short brief. These are the readings that the package takes.
   broken: whether a move or a discard wins, and then whether the earlier or the later action does.
 - **When does a rule fail?** When it compares a number with a value that isn't one, or reaches an
   `abort` step. A missing field isn't a failure: tests on it are false.
-- **Are "Archive" and "archive" one destination?** That depends on the caller's storage, so rules
-  that spell a place both ways are refused.
-- **What about "Inbox/", or "Inbox" with an invisible character?** Each is another place, so storage
-  that takes it for "Inbox" gets the item twice. The caller could supply its own key for places.
 - **Should a number of over 15 digits fail the rule?** It's rounded without a warning, so a rule can
   take one long id for its neighbor.
 - **Should text follow German or Turkish rules of case?** It doesn't. "Maße" and "Masse" are one
@@ -23,7 +19,7 @@ SPEC.md is a short brief. These are the readings that the package takes.
 
 ## Rules that must always hold
 1. My item stays in the default place unless a surviving action moves or discards it.
-2. No place gets the same item twice.
+2. No place gets the same item twice, in any spelling that README.md lists.
 3. If any rule fails partway through, my item is simply kept: nothing is moved, copied, labeled or
    discarded.
 4. When my rules clash, the precedence that I declared decides, and nothing else does.
@@ -38,6 +34,8 @@ SPEC.md is a short brief. These are the readings that the package takes.
 - Priority only settles clashes. A stop in an earlier rule still skips a rule of higher priority.
 - Within one rule, the order of its steps settles a clash as the order of rules does.
 - A copy to the default place is made if the item is moved away or discarded, and else isn't needed.
+- Whitespace beside a slash counts unless it's at an end, so "a /b" and "a/b" are two places. "/",
+  "//" and "/ /" are spellings of one.
 - Labels are canceled if the item is discarded and no copy is made.
 - A label keeps its first spelling, and one that the item already has isn't added again.
 - Names ignore whitespace at their ends, and values don't, unless they're read as numbers. Accents

@@ -83,8 +83,15 @@ also refuses these, at any depth of the rule's condition or of its branches' con
 It looks for no other way to catch everything. `:always` with a discard is accepted, and an empty
 allow list in an earlier branch or rule can still let every item reach a discard.
 
-Two spellings of a place differ only in case, in whitespace at their ends or in how accents are
-encoded, so "Inbox/" and "Inbox" are two places.
+**Two spellings of a place,** which may be the default place, differ only in any mix of these:
+- case, and how accents are encoded
+- whitespace at either end, and slashes at the end, also among whitespace there
+- a run of slashes in place of one
+- invisible characters, anywhere. These are U+00AD, U+200B to U+200F, U+2060 and U+FEFF
+
+A slash at the start counts, so "/Bills" and "Bills" are two places. A place is blank if it has only
+whitespace and invisible characters, so "/" isn't. A place that's spelled just one way is accepted,
+and plans give it exactly as written.
 
 **To store rules,** use `rule_set.to_json()` and `RuleSet.from_json(text)`, which refuses unknown
 members:
@@ -136,15 +143,15 @@ For every rule set and item:
 **Where the proofs stop.** They're about calls that return, so not those that run out of memory or
 stack, and they assume the claims of Stet's own libraries. The code and its definition share some
 helpers, so what these do is only tested: which names are blank or the same (`unicode.trim` and
-`unicode.name_key`), how text ignores case and encoding (`fold`), which marks are accents
-(`splits_letter`), what counts as a number (`to_number`), and what a pattern matches
-(`letters.matches`).
+`unicode.name_key`), which places are blank or spellings of one (`is_blank_place` and `place_key`),
+how text ignores case and encoding (`fold`), which marks are accents (`splits_letter`), what counts
+as a number (`to_number`), and what a pattern matches (`letters.matches`).
 
 **Also only tested:** which rule and mistake a refusal names, the default priority and precedence,
 the order of a plan's copies and labels and of a preview's lists, the JSON format, its refusal of
 unknown members and its limit of 256 levels, and some of the wording of messages. Whole plans and
 previews are compared with a separate plain model too, on random rules, and so are searches and
-patterns, on random accented words.
+patterns, on random accented words, and places, on random spellings of folders.
 
 **Checked at run time,** and would panic: an assertion that a clash has a winner, and the stack, for
 rules nested far beyond the 10,000 levels that are tested.

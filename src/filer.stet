@@ -73,7 +73,7 @@ pub fn Filer.plan(self, item: Item) -> Plan {
     decision.action is :discard and decision.outcome is :planned
   }
 
-  // The harm: storage that ignores case gets the item twice.
+  // The harm: one folder gets the item twice, under two spellings.
   claim every a: Text {
     every b: Text {
       if result.delivers_to(a) and result.delivers_to(b) { not are_two_spellings(a, b) }

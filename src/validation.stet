@@ -2,7 +2,8 @@
 
 import unicode
 import ./conditions { Condition, FieldTest }
-import ./meaning { key_of, mentions }
+import ./meaning { mentions }
+import ./places { is_blank_place, place_key }
 import ./rules { Branch, Rule, Step }
 
 // `position` is that of the rule in its set, counting from 0.
@@ -22,7 +23,8 @@ pub type Mistake =
   // An empty allow list and an empty search box. A rule that has no discard may have these.
   | discard_with_empty_none_of
   | discard_with_only_stars
-  // Storage that ignores case would get the item twice, and other storage needs both deliveries.
+  // Storage that takes them for one would get the item twice, and other storage needs both
+  // deliveries.
   | place_spelled_two_ways(Text, Text)
 
 InvalidRules is Shown {
@@ -52,7 +54,7 @@ fn describe(mistake: Mistake) -> Text {
   }
 }
 
-// How each place was first spelled, by its `unicode.name_key`.
+// How each place was first spelled, by its `place_key`.
 type Spellings = Map<Text, Text>
 
 internal fn validate(default_place: Str, rules: [Rule]) fails InvalidRules {
@@ -65,8 +67,8 @@ internal fn validate(default_place: Str, rules: [Rule]) fails InvalidRules {
   claim succeeds == are_valid(default_place, rules)
 
   var spellings = Spellings(), names = Set<Text>()
-  if is_blank(default_place) { fail :blank_default_place }
-  spellings[unicode.name_key(default_place)] = default_place
+  if is_blank_place(default_place) { fail :blank_default_place }
+  spellings[place_key(default_place)] = default_place
 
   for position, rule in rules {
     invariant are_sound(rules[..position])
@@ -124,8 +126,8 @@ fn validate_steps(steps: [Step], edit spellings: Spellings) fails Mistake {
     match step {
       :label(label) => if is_blank(label) { fail :blank_label }
       :move_to(place) | :copy_to(place) => {
-        if is_blank(place) { fail :blank_place }
-        first = spellings.get_or_insert(unicode.name_key(place), place)
+        if is_blank_place(place) { fail :blank_place }
+        first = spellings.get_or_insert(place_key(place), place)
         if first != place { fail :place_spelled_two_ways(first, place) }
       }
       :first_match(branches) => validate_branches(branches, edit spellings)
@@ -246,7 +248,7 @@ fn is_blank(name: Str) -> Bool { unicode.trim(name).is_empty() }
 // What a valid rule set is, for the claims. It's kept apart from the code that it checks.
 
 internal spec fn are_valid(default_place: Text, rules: [Rule]) -> Bool {
-  has_text(default_place) and are_sound(rules) and every a: Text {
+  is_visible(default_place) and are_sound(rules) and every a: Text {
     every b: Text {
       if is_place(default_place, rules, a) and is_place(default_place, rules, b) {
         not are_two_spellings(a, b)
@@ -268,7 +270,8 @@ spec fn are_sound(rules: [Rule]) -> Bool {
 spec fn steps_are_sound(steps: [Step]) -> Bool {
   every step in steps {
     match step {
-      :label(name) | :move_to(name) | :copy_to(name) => has_text(name)
+      :label(label) => has_text(label)
+      :move_to(place) | :copy_to(place) => is_visible(place)
       :first_match(branches) => branches_are_sound(branches)
       :discard | :stop | :abort(_) => true
     }
@@ -322,7 +325,18 @@ spec fn has_text(name: Text) -> Bool {
   unicode.trim(name) returns _ and unicode.trim(name).size > 0
 }
 
-internal spec fn are_two_spellings(a: Text, b: Text) -> Bool { a != b and key_of(a) == key_of(b) }
+spec fn is_visible(place: Text) -> Bool {
+  is_blank_place(place) returns _ and not is_blank_place(place)
+}
+
+internal spec fn are_two_spellings(a: Text, b: Text) -> Bool {
+  a != b and key_of_place(a) == key_of_place(b)
+}
+
+// A proof allows that building the key may run out of memory. This has a value even then.
+spec fn key_of_place(place: Text) -> Text {
+  if place_key(place) returns _ { place_key(place) } else { place }
+}
 
 spec fn is_place(default_place: Text, rules: [Rule], place: Text) -> Bool {
   place == default_place or any rule in rules { names_place(rule.then, place) }
@@ -337,9 +351,9 @@ spec fn branches_name_place(branches: [Branch], place: Text) -> Bool {
 }
 
 spec fn is_keyed(spellings: Spellings) -> Bool {
-  every key, place in spellings { key == key_of(place) }
+  every key, place in spellings { key == key_of_place(place) }
 }
 
 spec fn has_spelling(spellings: Spellings, place: Text) -> Bool {
-  spellings.get(key_of(place)) == place
+  spellings.get(key_of_place(place)) == place
 }

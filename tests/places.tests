@@ -163,3 +163,15 @@ test "whitespace beside a slash counts, unless it's at an end" {
   (first, second) = each(pairs)
   expect move_and_copy(first, second).destinations() == [first, second]
 }
+
+test "slashes and invisible characters count in everything but a place" {
+  mark = each(["/"] + invisibles)
+  plan = plan_with([
+    Rule { name: mark, when: :always, then: [:label("a"), :label("a{mark}"), :label(mark)] },
+    Rule { name: "name", when: :field("subject{mark}", :exists), then: [:discard] },
+    Rule { name: "value", when: :field("subject", :equals("Hello{mark}")), then: [:discard] },
+    Rule { name: "only", when: :field(mark, :exists), then: [:discard] },
+  ])
+
+  expect plan.home == "Inbox" and plan.labels == ["a", "a{mark}", mark]
+}
