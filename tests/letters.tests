@@ -117,3 +117,33 @@ test "every character in Unicode is one ?" {
 
   expect missed == []
 }
+
+// The first and last code of each run of accents. The first block has a gap, at U+034F.
+const accent_ranges: List<(Int, Int)> = [
+  (0x300, 0x34e),
+  (0x350, 0x36f),
+  (0x1ab0, 0x1aff),
+  (0x1dc0, 0x1dff),
+  (0xfe20, 0xfe2f),
+  (0x93c, 0x93c),
+  (0x9bc, 0x9bc),
+  (0xa3c, 0xa3c),
+  (0xb3c, 0xb3c),
+]
+
+fn t_and(code: Int) -> Text {
+  c = Char.of(u32(code)) else panic("these codes are all characters")
+  "t{c}"
+}
+
+test "every accent in every block is one character with its letter" {
+  (first, last) = each(accent_ranges)
+  value = t_and(each(first..=last))
+  expect not passes(:contains("t"), value) and passes(:matches("?"), value)
+}
+
+test "what's just outside a block of accents is a character of its own" {
+  (first, last) = each(accent_ranges)
+  value = t_and(each(first - 1, last + 1))
+  expect passes(:contains("t"), value) and passes(:matches("??"), value)
+}
