@@ -1,21 +1,7 @@
 # Notes
 
 ## Open questions
-SPEC.md is a short brief. These are the readings that the package takes.
-
-- **Does a discard cancel copies?** No. It removes the item itself, and copies that rules asked for
-  are still made, since that loses less. To prevent them, discard and stop in an earlier rule.
-- **What is "declared precedence"?** Each rule has a priority, and the rule set declares how ties are
-  broken: whether a move or a discard wins, and then whether the earlier or the later action does.
-- **When does a rule fail?** When it compares a number with a value that isn't one, or reaches an
-  `abort` step. A missing field isn't a failure: tests on it are false.
-- **Should a number of over 15 digits fail the rule?** It's rounded without a warning, so a rule can
-  take one long id for its neighbor.
-- **Should text follow German or Turkish rules of case?** It doesn't. "Maße" and "Masse" are one
-  field or label, "STRASSE" isn't found in "Straße", and "Işık" and "IŞIK" are two places.
-- **Should a `?` take a whole emoji or syllable?** It takes a character and its accents, so "👍🏽"
-  needs two.
-- **Should rules named "a" and "a " be refused?** They're accepted, though they look alike in a plan.
+None.
 
 ## Rules that must always hold
 1. My item stays in the default place unless a surviving action moves or discards it.
@@ -30,6 +16,10 @@ SPEC.md is a short brief. These are the readings that the package takes.
 9. Rules that I've saved read back as they were.
 
 ## Other rules that a user would notice
+- A discard doesn't cancel copies, whatever its priority. To prevent them, discard and stop in an
+  earlier rule.
+- Precedence goes by priority, then kind, then order.
+- A rule fails on an abort, or on a value that isn't a number. A missing field is no failure.
 - A move that loses a clash delivers nothing. It doesn't become a copy.
 - Priority only settles clashes. A stop in an earlier rule still skips a rule of higher priority.
 - Within one rule, the order of its steps settles a clash as the order of rules does.
@@ -43,9 +33,11 @@ SPEC.md is a short brief. These are the readings that the package takes.
 - A letter and its accents are one character. A search finds all of it or none, and so does a `?`.
   That's for Latin, Greek and Cyrillic accents, and the dot in letters such as "য়". Any other mark,
   such as a vowel sign, a Hebrew point or an emoji's skin tone, is a character of its own.
-- "ß" is "ss" in a label or a field's name, and not in a value. Rule names are compared exactly.
-- Numbers are 64-bit floats, exact to 15 digits. "1,000", "12 kB", "nan" and "" aren't numbers. One
-  such value in a repeated field fails the rule, even if another value passes.
+- Case follows no one language's rules. "ß" is "ss" in a label, a place or a field's name, and not
+  in a value. "Işık" and "IŞIK" are two places.
+- Rule names are compared exactly, so "a" and "a " are two rules.
+- Numbers are 64-bit floats, so those of over 15 digits are rounded. "1,000", "12 kB", "nan" and ""
+  aren't numbers. One such value in a repeated field fails the rule, even if another value passes.
 - A failure names a field in lower case, and never quotes the item's value.
 - `:any_of([])` is allowed and is false, so that a block list can be empty.
 - A rule counts as having a discard even if that step could never run, or is in another branch than

@@ -52,8 +52,11 @@ Rules run in order. Each has a name of its own, a condition (`when`), steps (`th
 
 - A test on text is `:exists`, `:equals`, `:contains`, `:starts_with`, `:ends_with` or `:matches`,
   whose pattern has `*`, `?` and `\` to escape. Text, labels and field names ignore case.
+- Case follows no one language's rules. "STRASSE" and "Straße" are different values, though they're
+  one label or field name, and two spellings of one place.
 - A test on a number is `:below`, `:at_most`, `:at_least` or `:above`. The rule fails if the field
-  has a value that isn't a number.
+  has a value that isn't a number. Numbers of over 15 digits are rounded, so test a long id by
+  `:equals`.
 - A missing field passes no test, so `:none_of` a test on it holds. Add `:exists` before you discard
   on that.
 

@@ -136,6 +136,11 @@ test "numbers of 15 digits are told apart" {
   expect not passes(:above(999_999_999_999_999.0), "999999999999999")
 }
 
+test "longer numbers are rounded, and :equals still tells them apart" {
+  expect passes(:at_most(9_007_199_254_740_992.0), "9007199254740993")
+  expect not passes(:equals("9007199254740992"), "9007199254740993")
+}
+
 test "a failure names the field in lower case, and doesn't quote its value" {
   item = Item { id: "1", fields: [("Höhe", "secret")] }
   failure = plan_for(item, [], :field(" HÖHE", :above(1.0))).failure else panic("it's no number")
