@@ -26,6 +26,8 @@ None.
 - A copy to the default place is made if the item is moved away or discarded, and else isn't needed.
 - Whitespace beside a slash counts unless it's at an end, so "a /b" and "a/b" are two places. "/",
   "//" and "/ /" are spellings of one.
+- A place's invisible characters are dropped before its case and accents are compared, so an accent
+  after one belongs to the letter before it.
 - Labels are canceled if the item is discarded and no copy is made.
 - A label keeps its first spelling, and one that the item already has isn't added again.
 - Names ignore whitespace at their ends, and values don't, unless they're read as numbers. Accents
