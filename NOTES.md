@@ -1,11 +1,16 @@
 # Notes
 
 ## Open questions
-None.
+1. Should a slot's text that has only dots and spaces, such as ". .", become underscores too? The
+   ticket says "only dots", so it's left as it is. Storage that drops the dots and spaces at the end
+   of a name, as Windows does, may not take it for a folder of its own.
+2. Should `lower` and `domain` compose accents again? They don't, so "J" with U+030C gives "j" with
+   U+030C, while "ǰ" stays U+01F0. In a preview those are two spellings that `lower` doesn't cure.
 
 ## Rules that must always hold
 1. My item stays in the default place unless a surviving action moves or discards it.
-2. No place gets the same item twice, in any spelling that README.md lists.
+2. No place gets the same item twice, in any spelling that README.md lists, whether it's filled or
+   plain.
 3. If any rule fails partway through, my item is simply kept: nothing is moved, copied, labeled or
    discarded.
 4. When my rules clash, the precedence that I declared decides, and nothing else does.
@@ -14,12 +19,17 @@ None.
 7. The preview shows exactly what the items' own plans would do.
 8. A rule set with a slip that README.md lists is refused, wherever the slip is, and no other is.
 9. Rules that I've saved read back as they were.
+10. Whatever an item's fields hold, a slot never adds, removes or climbs a level of folders in a
+    place.
+11. If a slot can't be filled, my item is simply kept.
+12. One item never changes another's plan.
 
 ## Other rules that a user would notice
 - A discard doesn't cancel copies, whatever its priority. To prevent them, discard and stop in an
   earlier rule.
 - Precedence goes by priority, then kind, then order.
-- A rule fails on an abort, or on a value that isn't a number. A missing field is no failure.
+- A rule fails on an abort, on a value that isn't a number, or on a slot that it reaches and can't
+  fill. In a condition, a missing field is no failure.
 - A move that loses a clash delivers nothing. It doesn't become a copy.
 - Priority only settles clashes. A stop in an earlier rule still skips a rule of higher priority.
 - Within one rule, the order of its steps settles a clash as the order of rules does.
@@ -30,8 +40,8 @@ None.
   after one belongs to the letter before it.
 - Labels are canceled if the item is discarded and no copy is made.
 - A label keeps its first spelling, and one that the item already has isn't added again.
-- Names ignore whitespace at their ends, and values don't, unless they're read as numbers. Accents
-  count, but how they're encoded doesn't.
+- Names ignore whitespace at their ends, and values don't, unless they're read as numbers or fill a
+  slot. Accents count, but how they're encoded doesn't.
 - A letter and its accents are one character. A search finds all of it or none, and so does a `?`.
   That's for Latin, Greek and Cyrillic accents, and the dot in letters such as "য়". Any other mark,
   such as a vowel sign, a Hebrew point or an emoji's skin tone, is a character of its own.
@@ -46,3 +56,12 @@ None.
   the slip.
 - The 256 levels of JSON are what Stet's library allows. That's 255 groups around a test, or 127
   nested `first_match` steps. Deeper rules still run, but can't be saved or read.
+- A slot's field name ends at its first "|" or "?", so a field with one of those or a brace in its
+  name can't fill a slot. Whitespace around a part makes it unknown.
+- A part is only looked for in a field's first value that isn't empty, and not in later ones.
+- A date's own digits are ASCII, and a digit of any script right after it spoils it. Years run from
+  0000 to 9999, by the Gregorian calendar.
+- A control character is one of U+0000 to U+001F and U+007F to U+009F.
+- The text around a template's slots stays exactly as it's written.
+- A filled place sets the spelling for later ones even if its move is overruled. Canceled decisions
+  show the spelling that was taken too, also after a failure.
