@@ -21,6 +21,6 @@ internal fn place_key(place: Str) -> Text {
   unicode.name_key(trimmed)
 }
 
-fn is_invisible(c: Char) -> Bool {
+internal fn is_invisible(c: Char) -> Bool {
   c is '\u{ad}' | '\u{200b}'..='\u{200f}' | '\u{2060}' | '\u{feff}'
 }
