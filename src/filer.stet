@@ -5,7 +5,7 @@ import ./conditions { Facts, Item }
 import ./meaning { Seen, asked_by, mentions }
 import ./plan { Plan, keep_after_failure, reconcile }
 import ./precedence { Precedence }
-import ./rules { Rule, prepared_rules, rules_stand_for, run_rules }
+import ./rules { PreparedRule, Rule, prepared_rules, rules_stand_for, run_rules }
 import ./validation { InvalidRules, are_two_spellings, are_valid, validate }
 
 pub data RuleSet { default_place: Text, rules: List<Rule>, precedence: Precedence = Precedence {} }
@@ -29,7 +29,7 @@ pub fn RuleSet.to_json(self) -> Text fails TooDeep {
 // A rule set that's ready to run. Make one, and use it for any number of items.
 pub type Filer {
   pub readonly default_place: Text,
-  rules: List<Rule>,
+  rules: List<PreparedRule>,
   precedence: Precedence,
   tested_fields: Set<Text>,
   // The rules as they were given, for the claims. This takes no memory.
@@ -102,7 +102,7 @@ pub fn Filer.plan(self, item: Item) -> Plan {
   claim result.repeats_no_label(Seen { item })
 
   // If a rule fails, the item is simply kept.
-  claim (result.failure is not none) == (Rule.run failed _)
+  claim (result.failure is not none) == (PreparedRule.run failed _)
   claim if result.failure is not none {
     result.home == @default_place and result.copies.is_empty() and result.labels.is_empty()
   }

@@ -25,7 +25,7 @@ internal spec fn after_rules(rules: [Rule], at: Int, seen: Seen, earlier: [Reque
   if not 0 <= at < rules.size { return Asked { requests: earlier } }
   rule = rules[at]
   done = after_rule(rule, Progress { seen })
-  requests = earlier + requests_of(rule, done.actions)
+  requests = earlier + requests_of(rule.name, rule.priority, done.actions)
   match done.state {
     :running => after_rules(rules, at + 1, done.seen, requests)
     :stopped => Asked { requests }
@@ -33,8 +33,8 @@ internal spec fn after_rules(rules: [Rule], at: Int, seen: Seen, earlier: [Reque
   }
 }
 
-internal spec fn requests_of(rule: Rule, actions: [Action]) -> [Request] {
-  actions.map(action => Request { rule: rule.name, priority: rule.priority, action })
+internal spec fn requests_of(rule: Text, priority: Int, actions: [Action]) -> [Request] {
+  actions.map(action => Request { rule, priority, action })
 }
 
 // How far one rule has got.

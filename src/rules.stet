@@ -36,42 +36,60 @@ Failure is Shown {
   }
 }
 
-// Returns the rules with each of their conditions prepared, as they must be before they run.
-internal fn prepared_rules(rules: [Rule], edit tested_fields: Set<Text>) -> List<Rule> {
+// A rule as it runs, with the work that's the same for every item already done.
+internal data PreparedRule { name: Text, when: Condition, then: List<PreparedStep>, priority: Int }
+
+internal type PreparedStep =
+  | label(Text)
+  | move_to(Text)
+  | copy_to(Text)
+  | discard
+  | first_match(List<PreparedBranch>)
+  | stop
+  | abort(Text)
+
+internal data PreparedBranch { when: Condition, then: List<PreparedStep> }
+
+internal fn prepared_rules(rules: [Rule], edit tested_fields: Set<Text>) -> List<PreparedRule> {
   claim rules_stand_for(result, rules, tested_fields)
 
-  var prepared = List<Rule>()
+  var prepared = List<PreparedRule>()
   for rule in rules {
     when = rule.when.prepared(edit tested_fields)
     then = prepared_steps(rule.then, edit tested_fields)
-    prepared.push(Rule { name: rule.name, when, then, priority: rule.priority })
+    prepared.push(PreparedRule { name: rule.name, when, then, priority: rule.priority })
   }
 
   prepared
 }
 
-fn prepared_steps(steps: [Step], edit tested_fields: Set<Text>) -> List<Step> {
+fn prepared_steps(steps: [Step], edit tested_fields: Set<Text>) -> List<PreparedStep> {
   claim steps_stand_for(result, steps, tested_fields) and tested_fields.has_all(old tested_fields)
 
-  var prepared = List<Step>()
+  var prepared = List<PreparedStep>()
   for step in steps {
     prepared.push(match step {
+      :label(label) => :label(label)
+      :move_to(place) => :move_to(place)
+      :copy_to(place) => :copy_to(place)
+      :discard => :discard
       :first_match(branches) => :first_match(prepared_branches(branches, edit tested_fields))
-      else => step
+      :stop => :stop
+      :abort(reason) => :abort(reason)
     })
   }
 
   prepared
 }
 
-fn prepared_branches(branches: [Branch], edit tested_fields: Set<Text>) -> List<Branch> {
+fn prepared_branches(branches: [Branch], edit tested_fields: Set<Text>) -> List<PreparedBranch> {
   claim branches_stand_for(result, branches, tested_fields)
     and tested_fields.has_all(old tested_fields)
 
-  var prepared = List<Branch>()
+  var prepared = List<PreparedBranch>()
   for branch in branches {
     when = branch.when.prepared(edit tested_fields)
-    prepared.push(Branch { when, then: prepared_steps(branch.then, edit tested_fields) })
+    prepared.push(PreparedBranch { when, then: prepared_steps(branch.then, edit tested_fields) })
   }
 
   prepared
@@ -82,10 +100,12 @@ internal data Run { requests: List<Request>, failure: Failure? }
 
 type Flow = go_on | stop
 
-internal fn run_rules(rules: [Rule], take facts: Facts) -> Run {
+internal fn run_rules(rules: [PreparedRule], take facts: Facts) -> Run {
   // No failure is swallowed or made up, and no rule runs after a stop or a failure.
-  claim (result.failure is not none) == (Rule.run failed _)
-  claim before Rule.run { Rule.run never failed _ and Rule.run never returned :stop }
+  claim (result.failure is not none) == (PreparedRule.run failed _)
+  claim before PreparedRule.run {
+    PreparedRule.run never failed _ and PreparedRule.run never returned :stop
+  }
 
   claim every written: List<Rule> {
     if rules_stand_for(rules, written, facts.kept_fields) {
@@ -113,7 +133,7 @@ internal fn run_rules(rules: [Rule], take facts: Facts) -> Run {
     spec earlier = requests
     spec asked = actions
     for done, action in take actions {
-      invariant requests == earlier + requests_of(rule, asked[..done])
+      invariant requests == earlier + requests_of(rule.name, rule.priority, asked[..done])
 
       requests.push(Request { rule: rule.name, priority: rule.priority, action })
     }
@@ -124,7 +144,7 @@ internal fn run_rules(rules: [Rule], take facts: Facts) -> Run {
   Run { requests, failure: none }
 }
 
-fn Rule.run(self, edit facts: Facts, edit actions: List<Action>) -> Flow fails Cause {
+fn PreparedRule.run(self, edit facts: Facts, edit actions: List<Action>) -> Flow fails Cause {
   claim identical(facts.kept_fields, old facts.kept_fields)
   claim every written: Rule {
     if @stands_for(written, old facts.kept_fields) {
@@ -139,7 +159,8 @@ fn Rule.run(self, edit facts: Facts, edit actions: List<Action>) -> Flow fails C
   if holds(@when, facts) { run_steps(@then, edit facts, edit actions) } else { :go_on }
 }
 
-fn run_steps(steps: [Step], edit facts: Facts, edit actions: List<Action>) -> Flow fails Cause {
+fn run_steps(steps: [PreparedStep], edit facts: Facts, edit actions: List<Action>) -> Flow
+    fails Cause {
   claim identical(facts.kept_fields, old facts.kept_fields)
   claim every written: List<Step> {
     if steps_stand_for(steps, written, old facts.kept_fields) {
@@ -178,8 +199,11 @@ fn run_steps(steps: [Step], edit facts: Facts, edit actions: List<Action>) -> Fl
   :go_on
 }
 
-fn run_first_match(branches: [Branch], edit facts: Facts, edit actions: List<Action>) -> Flow
-    fails Cause {
+fn run_first_match(
+  branches: [PreparedBranch],
+  edit facts: Facts,
+  edit actions: List<Action>,
+) -> Flow fails Cause {
   claim identical(facts.kept_fields, old facts.kept_fields)
   claim every written: List<Branch> {
     if branches_stand_for(branches, written, old facts.kept_fields) {
@@ -212,30 +236,43 @@ fn holds(condition: Condition, facts: Facts) -> Bool fails Cause {
 
 // These definitions say how prepared rules relate to the written ones, given the fields tested.
 
-internal spec fn rules_stand_for(rules: [Rule], written: [Rule], fields: Set<Text>) -> Bool {
+internal spec fn rules_stand_for(
+  rules: [PreparedRule],
+  written: [Rule],
+  fields: Set<Text>,
+) -> Bool {
   rules.size == written.size and every at, one in written { rules[at].stands_for(one, fields) }
 }
 
-internal spec fn Rule.stands_for(self, written: Rule, fields: Set<Text>) -> Bool {
+internal spec fn PreparedRule.stands_for(self, written: Rule, fields: Set<Text>) -> Bool {
   @name == written.name
     and @priority == written.priority
     and @when.stands_for(written.when, fields)
     and steps_stand_for(@then, written.then, fields)
 }
 
-spec fn steps_stand_for(steps: [Step], written: [Step], fields: Set<Text>) -> Bool {
+spec fn steps_stand_for(steps: [PreparedStep], written: [Step], fields: Set<Text>) -> Bool {
   steps.size == written.size and every at, one in written { steps[at].stands_for(one, fields) }
 }
 
-spec fn Step.stands_for(self, written: Step, fields: Set<Text>) -> Bool {
+spec fn PreparedStep.stands_for(self, written: Step, fields: Set<Text>) -> Bool {
   match written {
+    :label(given) => self is :label(label) and label == given
+    :move_to(given) => self is :move_to(place) and place == given
+    :copy_to(given) => self is :copy_to(place) and place == given
+    :discard => self is :discard
     :first_match(given) =>
       self is :first_match(branches) and branches_stand_for(branches, given, fields)
-    else => identical(self, written)
+    :stop => self is :stop
+    :abort(given) => self is :abort(reason) and reason == given
   }
 }
 
-spec fn branches_stand_for(branches: [Branch], written: [Branch], fields: Set<Text>) -> Bool {
+spec fn branches_stand_for(
+  branches: [PreparedBranch],
+  written: [Branch],
+  fields: Set<Text>,
+) -> Bool {
   branches.size == written.size and every at, one in written {
     branches[at].when.stands_for(one.when, fields)
       and steps_stand_for(branches[at].then, one.then, fields)
@@ -248,7 +285,12 @@ spec fn state_after(flow: Flow) -> State {
 
 // Prepared steps and branches stay right while later ones add to the fields that are tested.
 
-proof fn steps_allow_more_fields(steps: [Step], written: [Step], few: Set<Text>, more: Set<Text>) {
+proof fn steps_allow_more_fields(
+  steps: [PreparedStep],
+  written: [Step],
+  few: Set<Text>,
+  more: Set<Text>,
+) {
   about steps_stand_for(steps, written, few), more.has_all(few)
 
   require steps_stand_for(steps, written, few), more.has_all(few)
@@ -257,7 +299,7 @@ proof fn steps_allow_more_fields(steps: [Step], written: [Step], few: Set<Text>,
 }
 
 proof fn branches_allow_more_fields(
-  branches: [Branch],
+  branches: [PreparedBranch],
   written: [Branch],
   few: Set<Text>,
   more: Set<Text>,
