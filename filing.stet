@@ -11,6 +11,7 @@ import ./src/plan
 import ./src/precedence
 import ./src/preview
 import ./src/rules
+import ./src/templates
 import ./src/validation
 
 pub type Filer = filer.Filer
@@ -20,6 +21,7 @@ pub type Step = rules.Step
 pub type Branch = rules.Branch
 pub type InvalidRules = validation.InvalidRules
 pub type Mistake = validation.Mistake
+pub type TemplateSlip = templates.TemplateSlip
 
 pub type Item = conditions.Item
 pub type Condition = conditions.Condition

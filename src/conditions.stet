@@ -3,6 +3,7 @@
 import unicode
 import ./letters
 import ./meaning { Seen, answer_of, field_answer, folded, is_match, is_untestable, key_of }
+import ./templates { cleaned }
 
 // A message, an upload, a task or anything else that gets filed.
 pub data Item {
@@ -37,38 +38,45 @@ pub type FieldTest =
 
 internal data NotANumber { field: Text }
 
-// An item as conditions see it. Labels and fields go by their `unicode.name_key`.
+// The fields that conditions test and those that slots read, by their `unicode.name_key`.
+internal data UsedFields { tested: Set<Text> = Set(), slots: Set<Text> = Set() }
+
+// An item as conditions and slots see it. Labels and fields go by their `unicode.name_key`.
 internal type Facts {
   values: Map<Text, List<Text>>,
+  internal readonly slot_values: Map<Text, Text>,
   internal readonly labels: Set<Text>,
   // For the claims: what these facts stand for, and the fields whose values were kept.
   internal readonly seen: ProofOnly<Seen>,
-  internal readonly kept_fields: ProofOnly<Set<Text>>,
+  internal readonly kept_fields: ProofOnly<UsedFields>,
 }
   claim every key: Text { @labels.has(key) == @seen.has_label(key) }
-  claim every key in @kept_fields {
+  claim every key in @kept_fields.tested {
     lists_values(@values, key, @seen.item, @seen.item.fields.size)
   }
 
-// Only the fields in `tested_fields` are kept, so a large body costs nothing unless a rule reads
-// it.
-internal fn Facts.of(item: Item, tested_fields: Set<Text>) -> Facts {
+// Only the fields that are used are kept, so a large body costs nothing unless a rule reads it.
+internal fn Facts.of(item: Item, used: UsedFields) -> Facts {
   claim result.seen == Seen { item }
-  claim identical(result.kept_fields, tested_fields)
+  claim identical(result.kept_fields, used)
 
-  var values = Map<Text, List<Text>>()
+  var values = Map<Text, List<Text>>(), slot_values = Map<Text, Text>()
   for at, (name, value) in item.fields {
-    invariant every kept in tested_fields { lists_values(values, kept, item, at) }
+    invariant every kept in used.tested { lists_values(values, kept, item, at) }
 
     key = unicode.name_key(name)
-    if tested_fields.has(key) { values.get_or_insert(key, []).push(fold(value)) }
+    if used.tested.has(key) { values.get_or_insert(key, []).push(fold(value)) }
+    if used.slots.has(key) and not slot_values.has(key) and cleaned(value) is some(text) {
+      slot_values[key] = text
+    }
   }
 
   Facts {
     values,
+    slot_values,
     labels: Set.of(item.labels.map(label => unicode.name_key(label))),
     seen: proof_only(Seen { item }),
-    kept_fields: proof_only(tested_fields),
+    kept_fields: proof_only(used),
   }
 }
 
@@ -132,7 +140,7 @@ fn FieldTest.prepared(self) -> FieldTest {
 // The condition must have been prepared.
 internal fn Condition.holds(self, facts: Facts) -> Bool fails NotANumber {
   claim every written: Condition {
-    if @stands_for(written, facts.kept_fields) {
+    if @stands_for(written, facts.kept_fields.tested) {
       if succeeds { facts.seen.answer(written) == answer_of(result) }
         and if fails NotANumber { field } { facts.seen.answer(written) == :not_a_number(field) }
     }
@@ -150,7 +158,7 @@ internal fn Condition.holds(self, facts: Facts) -> Bool fails NotANumber {
 
 fn field_holds(name: Text, field_test: FieldTest, facts: Facts) -> Bool fails NotANumber {
   claim every written: FieldTest {
-    if field_test.stands_for(written) and facts.kept_fields.has(name) {
+    if field_test.stands_for(written) and facts.kept_fields.tested.has(name) {
       expected = field_answer(facts.seen.item, name, written)
       if succeeds { expected == answer_of(result) }
         and if fails NotANumber { field } { expected == :not_a_number(field) }
@@ -178,7 +186,7 @@ fn field_holds(name: Text, field_test: FieldTest, facts: Facts) -> Bool fails No
 
 fn any_is(answer: Bool, parts: [Condition], facts: Facts) -> Bool fails NotANumber {
   claim every written: List<Condition> {
-    if parts_stand_for(parts, written, facts.kept_fields) {
+    if parts_stand_for(parts, written, facts.kept_fields.tested) {
       expected = facts.seen.is_any(answer_of(answer), written, 0)
       if succeeds { expected == answer_of(result) }
         and if fails NotANumber { field } { expected == :not_a_number(field) }
@@ -187,7 +195,7 @@ fn any_is(answer: Bool, parts: [Condition], facts: Facts) -> Bool fails NotANumb
 
   for at, part in parts {
     invariant every written: List<Condition> {
-      if parts_stand_for(parts, written, facts.kept_fields) {
+      if parts_stand_for(parts, written, facts.kept_fields.tested) {
         facts.seen.is_any(answer_of(answer), written, at)
           == facts.seen.is_any(answer_of(answer), written, 0)
       }

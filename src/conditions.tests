@@ -1,7 +1,7 @@
 fn holds_for(condition: Condition, item: Item) -> Bool {
   var tested_fields = Set<Text>()
   prepared = condition.prepared(edit tested_fields)
-  prepared.holds(Facts.of(item, tested_fields))
+  prepared.holds(Facts.of(item, UsedFields { tested: tested_fields }))
 }
 
 fn passes(field_test: FieldTest, value: Str) -> Bool {

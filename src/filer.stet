@@ -1,7 +1,7 @@
 // Turns a set of rules into a Filer, which plans what to do with items.
 
 import json { Json }
-import ./conditions { Facts, Item }
+import ./conditions { Facts, Item, UsedFields }
 import ./meaning { Seen, asked_by, mentions }
 import ./plan { Plan, keep_after_failure, reconcile }
 import ./precedence { Precedence }
@@ -31,13 +31,13 @@ pub type Filer {
   pub readonly default_place: Text,
   rules: List<PreparedRule>,
   precedence: Precedence,
-  tested_fields: Set<Text>,
+  used_fields: UsedFields,
   // The rules as they were given, for the claims. This takes no memory.
   written: ProofOnly<RuleSet>,
 }
   claim @default_place == @written.default_place and @precedence == @written.precedence
   claim are_valid(@written.default_place, @written.rules)
-  claim rules_stand_for(@rules, @written.rules, @tested_fields)
+  claim rules_stand_for(@rules, @written.rules, @used_fields)
 
 // Checks every rule, including branches that may never run, before any item is at stake.
 pub fn Filer.new(rule_set: RuleSet) -> Filer fails InvalidRules {
@@ -49,13 +49,13 @@ pub fn Filer.new(rule_set: RuleSet) -> Filer fails InvalidRules {
   }
 
   validate(rule_set.default_place, rule_set.rules)
-  var tested_fields = Set<Text>()
-  rules = prepared_rules(rule_set.rules, edit tested_fields)
+  var used_fields = UsedFields {}
+  rules = prepared_rules(rule_set.rules, edit used_fields)
   Filer {
     default_place: rule_set.default_place,
     rules,
     precedence: rule_set.precedence,
-    tested_fields,
+    used_fields,
     written: proof_only(rule_set),
   }
 }
@@ -111,7 +111,7 @@ pub fn Filer.plan(self, item: Item) -> Plan {
     every decision in result.decisions { decision.outcome == :rolled_back(failure.rule) }
   }
 
-  facts = Facts.of(item, @tested_fields)
+  facts = Facts.of(item, @used_fields)
   run = run_rules(@rules, facts)
   if run.failure is some(failure) {
     return keep_after_failure(run.requests, @default_place, failure)

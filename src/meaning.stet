@@ -3,9 +3,11 @@
 
 import unicode
 import ./conditions { Condition, FieldTest, Item, fold, to_number }
+import ./filling { part_of }
 import ./letters { matches, splits_letter }
 import ./precedence { Action, Request }
 import ./rules { Branch, Cause, Failure, Rule, Step }
+import ./templates { Part, Piece, Slot, cleaned, parse_template }
 
 // What the rules ask for, in order, up to the failure if there is one.
 internal spec data Asked { requests: List<Request>, failure: Failure? = none }
@@ -61,16 +63,17 @@ internal spec fn after_step(step: Step, before: Progress) -> Progress {
   claim every action in result.actions { before.actions.has(action) or step_mentions(step, action) }
 
   match step {
-    :label(label) => Progress {
-      ..before.asking(:label(label)),
-      seen: before.seen.with_label(label),
-    }
+    :label(label) => before.labeling(label)
     :move_to(place) => before.asking(:move_to(place))
     :copy_to(place) => before.asking(:copy_to(place))
     :discard => before.asking(:discard)
     :first_match(branches) => after_first_match(branches, 0, before)
     :stop => Progress { ..before, state: :stopped }
     :abort(reason) => Progress { ..before, state: :failed(:aborted(reason)) }
+    :label_filled(template) => match filling_of(template, before.seen.item) {
+      :text(label) => before.labeling(label)
+      :unfilled(cause) => Progress { ..before, state: :failed(cause) }
+    }
   }
 }
 
@@ -91,6 +94,10 @@ spec fn Progress.asking(self, action: Action) -> Progress {
   Progress { ..self, actions: @actions + [action] }
 }
 
+spec fn Progress.labeling(self, label: Text) -> Progress {
+  Progress { ..@asking(:label(label)), seen: @seen.with_label(label) }
+}
+
 // Whether the steps have this action anywhere, whether or not it would run.
 internal spec fn mentions(steps: [Step], action: Action) -> Bool {
   any step in steps { step_mentions(step, action) }
@@ -103,8 +110,55 @@ internal spec fn step_mentions(step: Step, action: Action) -> Bool {
     :copy_to(place) => action == :copy_to(place)
     :discard => action is :discard
     :first_match(branches) => any branch in branches { mentions(branch.then, action) }
-    :stop | :abort(_) => false
+    :stop | :abort(_) | :label_filled(_) => false
   }
+}
+
+// What a template or a slot comes to for an item.
+internal spec type Filling = text(Text) | unfilled(Cause)
+
+spec fn filling_of(template: Text, item: Item) -> Filling {
+  after_pieces(pieces_of(template), 0, item, "")
+}
+
+// Fills in the pieces from `at` on, when those before have given the `earlier` text.
+internal spec fn after_pieces(pieces: [Piece], at: Int, item: Item, earlier: Text) -> Filling {
+  if not 0 <= at < pieces.size { return :text(earlier) }
+  match piece_filling(pieces[at], item) {
+    :text(text) => after_pieces(pieces, at + 1, item, joined(earlier, text))
+    :unfilled(cause) => :unfilled(cause)
+  }
+}
+
+spec fn piece_filling(piece: Piece, item: Item) -> Filling {
+  match piece {
+    :literal(text) => :text(text)
+    :slot(slot) => slot_filling(slot, item)
+  }
+}
+
+internal spec fn slot_filling(slot: Slot, item: Item) -> Filling {
+  value = first_value(item, slot.field, item.fields.size)
+  found = if value is some(whole) and slot.part is some(part) {
+    part_in(whole, part)
+  } else {
+    value
+  }
+
+  match (found, slot.fallback, value) {
+    (some(text), _, _) => :text(text)
+    (none, some(fallback), _) => :text(fallback)
+    (none, none, none) => :unfilled(:missing_value(slot.field))
+    (none, none, some(_)) => :unfilled(:missing_part(slot.field))
+  }
+}
+
+// The first value under this key that isn't empty once it's cleaned, in the first `count` fields.
+internal spec fn first_value(item: Item, key: Text, count: Int) -> Text? {
+  if not 0 < count <= item.fields.size { return none }
+  if first_value(item, key, count - 1) is some(value) { return value }
+  last = item.fields[count - 1]
+  if key_of(last.0) == key { clean_text(last.1) } else { none }
 }
 
 // What a condition looks at: an item, and the `unicode.name_key` of each label added so far.
@@ -202,4 +256,20 @@ internal spec fn folded(text: Text) -> Text {
 
 spec fn fits_pattern(value: Str, pattern: Str) -> Bool {
   matches(value, pattern) returns _ and matches(value, pattern)
+}
+
+internal spec fn pieces_of(template: Text) -> List<Piece> {
+  if parse_template(template) returns pieces { pieces } else { [] }
+}
+
+spec fn clean_text(value: Text) -> Text? {
+  if cleaned(value) returns _ { cleaned(value) } else { none }
+}
+
+spec fn part_in(value: Text, part: Part) -> Text? {
+  if part_of(value, part) returns _ { part_of(value, part) } else { none }
+}
+
+spec fn joined(a: Text, b: Text) -> Text {
+  if a.size + b.size <= 1 << 48 { a + b } else { a }
 }

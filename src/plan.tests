@@ -1,10 +1,15 @@
-import ./conditions { Item }
+import ./conditions { Item, UsedFields }
 
 // Reconciles one request from each of the rules r0, r1 and so on, for an item labeled "old".
 fn plan_for(actions: [Action]) -> Plan {
   requests =
     List.filled_by(actions.size, at => Request { rule: "r{at}", priority: 0, action: actions[at] })
-  reconcile(requests, "Inbox", Precedence {}, Facts.of(Item { id: "1", labels: ["old"] }, Set()))
+  reconcile(
+    requests,
+    "Inbox",
+    Precedence {},
+    Facts.of(Item { id: "1", labels: ["old"] }, UsedFields {}),
+  )
 }
 
 fn Plan.outcomes(self) -> List<Outcome> { @decisions.map(decision => decision.outcome) }

@@ -1,10 +1,12 @@
 // Rules, and running them over an item to collect what they ask for.
 
-import ./conditions { Condition, Facts, NotANumber }
+import ./conditions { Condition, Facts, NotANumber, UsedFields }
+import ./filling { fill }
 import ./meaning {
-  Progress, State, after_first_match, after_rule, after_rules, after_steps, requests_of,
+  Progress, State, after_first_match, after_rule, after_rules, after_steps, pieces_of, requests_of,
 }
 import ./precedence { Action, Request }
+import ./templates { Piece, Template, parse_template }
 
 // In a clash, the move or discard of the rule with the higher priority wins. Priority doesn't
 // change the order that rules run in.
@@ -18,6 +20,8 @@ pub type Step =
   | first_match(List<Branch>)  // Runs the first branch that holds. For an "else", use `:always`.
   | stop                       // Skips the rest of this rule and all later rules.
   | abort(Text)                // Fails with this reason, so that the item is simply kept.
+  // These fill in a template from the item, and then do as the plain step does.
+  | label_filled(Text)
 
 pub data Branch { when: Condition, then: List<Step> }
 
@@ -26,12 +30,17 @@ pub data Failure { rule: Text, cause: Cause }
 pub type Cause =
   | not_a_number(Text)  // The rule compared this field with a number, and it held something else.
   | aborted(Text)
+  | missing_value(Text)  // A slot with no fallback reads this field, which is absent or empty.
+  | missing_part(Text)   // A slot with no fallback takes a part that this field's value lacks.
 
 Failure is Shown {
   fn text(self) -> Text {
     match @cause {
       :not_a_number(field) => "rule \"{@rule}\" failed: the field \"{field}\" isn't a number"
       :aborted(reason) => "rule \"{@rule}\" failed: {reason}"
+      :missing_value(field) => "rule \"{@rule}\" failed: the field \"{field}\" is missing a value"
+      :missing_part(field) =>
+        "rule \"{@rule}\" failed: the field \"{field}\" is missing the part that a slot takes"
     }
   }
 }
@@ -47,24 +56,25 @@ internal type PreparedStep =
   | first_match(List<PreparedBranch>)
   | stop
   | abort(Text)
+  | label_filled(Template)
 
 internal data PreparedBranch { when: Condition, then: List<PreparedStep> }
 
-internal fn prepared_rules(rules: [Rule], edit tested_fields: Set<Text>) -> List<PreparedRule> {
-  claim rules_stand_for(result, rules, tested_fields)
+internal fn prepared_rules(rules: [Rule], edit used: UsedFields) -> List<PreparedRule> {
+  claim rules_stand_for(result, rules, used)
 
   var prepared = List<PreparedRule>()
   for rule in rules {
-    when = rule.when.prepared(edit tested_fields)
-    then = prepared_steps(rule.then, edit tested_fields)
+    when = rule.when.prepared(edit used.tested)
+    then = prepared_steps(rule.then, edit used)
     prepared.push(PreparedRule { name: rule.name, when, then, priority: rule.priority })
   }
 
   prepared
 }
 
-fn prepared_steps(steps: [Step], edit tested_fields: Set<Text>) -> List<PreparedStep> {
-  claim steps_stand_for(result, steps, tested_fields) and tested_fields.has_all(old tested_fields)
+fn prepared_steps(steps: [Step], edit used: UsedFields) -> List<PreparedStep> {
+  claim steps_stand_for(result, steps, used) and includes(used, old used)
 
   var prepared = List<PreparedStep>()
   for step in steps {
@@ -73,26 +83,35 @@ fn prepared_steps(steps: [Step], edit tested_fields: Set<Text>) -> List<Prepared
       :move_to(place) => :move_to(place)
       :copy_to(place) => :copy_to(place)
       :discard => :discard
-      :first_match(branches) => :first_match(prepared_branches(branches, edit tested_fields))
+      :first_match(branches) => :first_match(prepared_branches(branches, edit used))
       :stop => :stop
       :abort(reason) => :abort(reason)
+      :label_filled(text) => :label_filled(prepared_template(text, edit used))
     })
   }
 
   prepared
 }
 
-fn prepared_branches(branches: [Branch], edit tested_fields: Set<Text>) -> List<PreparedBranch> {
-  claim branches_stand_for(result, branches, tested_fields)
-    and tested_fields.has_all(old tested_fields)
+fn prepared_branches(branches: [Branch], edit used: UsedFields) -> List<PreparedBranch> {
+  claim branches_stand_for(result, branches, used) and includes(used, old used)
 
   var prepared = List<PreparedBranch>()
   for branch in branches {
-    when = branch.when.prepared(edit tested_fields)
-    prepared.push(PreparedBranch { when, then: prepared_steps(branch.then, edit tested_fields) })
+    when = branch.when.prepared(edit used.tested)
+    prepared.push(PreparedBranch { when, then: prepared_steps(branch.then, edit used) })
   }
 
   prepared
+}
+
+fn prepared_template(text: Text, edit used: UsedFields) -> Template {
+  template = parse_template(text) catch _ { panic("templates are validated first") }
+  for piece in template {
+    if piece is :slot(slot) { used.slots.add(slot.field) }
+  }
+
+  template
 }
 
 // What the rules asked for, up to the failure if there was one.
@@ -193,6 +212,11 @@ fn run_steps(steps: [PreparedStep], edit facts: Facts, edit actions: List<Action
       }
       :stop => return :stop
       :abort(reason) => fail Cause.aborted(reason)
+      :label_filled(template) => {
+        label = fill(template, facts)
+        facts.add_label(label)
+        actions.push(:label(label))
+      }
     }
   }
 
@@ -234,28 +258,28 @@ fn holds(condition: Condition, facts: Facts) -> Bool fails Cause {
   condition.holds(facts) catch NotANumber { field } { fail Cause.not_a_number(field) }
 }
 
-// These definitions say how prepared rules relate to the written ones, given the fields tested.
+// These definitions say how prepared rules relate to the written ones, given the fields used.
 
 internal spec fn rules_stand_for(
   rules: [PreparedRule],
   written: [Rule],
-  fields: Set<Text>,
+  fields: UsedFields,
 ) -> Bool {
   rules.size == written.size and every at, one in written { rules[at].stands_for(one, fields) }
 }
 
-internal spec fn PreparedRule.stands_for(self, written: Rule, fields: Set<Text>) -> Bool {
+internal spec fn PreparedRule.stands_for(self, written: Rule, fields: UsedFields) -> Bool {
   @name == written.name
     and @priority == written.priority
-    and @when.stands_for(written.when, fields)
+    and @when.stands_for(written.when, fields.tested)
     and steps_stand_for(@then, written.then, fields)
 }
 
-spec fn steps_stand_for(steps: [PreparedStep], written: [Step], fields: Set<Text>) -> Bool {
+spec fn steps_stand_for(steps: [PreparedStep], written: [Step], fields: UsedFields) -> Bool {
   steps.size == written.size and every at, one in written { steps[at].stands_for(one, fields) }
 }
 
-spec fn PreparedStep.stands_for(self, written: Step, fields: Set<Text>) -> Bool {
+spec fn PreparedStep.stands_for(self, written: Step, fields: UsedFields) -> Bool {
   match written {
     :label(given) => self is :label(label) and label == given
     :move_to(given) => self is :move_to(place) and place == given
@@ -265,35 +289,47 @@ spec fn PreparedStep.stands_for(self, written: Step, fields: Set<Text>) -> Bool 
       self is :first_match(branches) and branches_stand_for(branches, given, fields)
     :stop => self is :stop
     :abort(given) => self is :abort(reason) and reason == given
+    :label_filled(given) =>
+      self is :label_filled(template) and is_read_from(template, given, fields)
   }
 }
 
 spec fn branches_stand_for(
   branches: [PreparedBranch],
   written: [Branch],
-  fields: Set<Text>,
+  fields: UsedFields,
 ) -> Bool {
   branches.size == written.size and every at, one in written {
-    branches[at].when.stands_for(one.when, fields)
+    branches[at].when.stands_for(one.when, fields.tested)
       and steps_stand_for(branches[at].then, one.then, fields)
   }
+}
+
+spec fn is_read_from(template: [Piece], written: Text, fields: UsedFields) -> Bool {
+  template == pieces_of(written) and every piece in template {
+    if piece is :slot(slot) { fields.slots.has(slot.field) }
+  }
+}
+
+spec fn includes(more: UsedFields, few: UsedFields) -> Bool {
+  more.tested.has_all(few.tested) and more.slots.has_all(few.slots)
 }
 
 spec fn state_after(flow: Flow) -> State {
   if flow is :stop { :stopped } else { :running }
 }
 
-// Prepared steps and branches stay right while later ones add to the fields that are tested.
+// Prepared steps and branches stay right while later ones add to the fields that are used.
 
 proof fn steps_allow_more_fields(
   steps: [PreparedStep],
   written: [Step],
-  few: Set<Text>,
-  more: Set<Text>,
+  few: UsedFields,
+  more: UsedFields,
 ) {
-  about steps_stand_for(steps, written, few), more.has_all(few)
+  about steps_stand_for(steps, written, few), includes(more, few)
 
-  require steps_stand_for(steps, written, few), more.has_all(few)
+  require steps_stand_for(steps, written, few), includes(more, few)
 
   claim steps_stand_for(steps, written, more)
 }
@@ -301,12 +337,12 @@ proof fn steps_allow_more_fields(
 proof fn branches_allow_more_fields(
   branches: [PreparedBranch],
   written: [Branch],
-  few: Set<Text>,
-  more: Set<Text>,
+  few: UsedFields,
+  more: UsedFields,
 ) {
-  about branches_stand_for(branches, written, few), more.has_all(few)
+  about branches_stand_for(branches, written, few), includes(more, few)
 
-  require branches_stand_for(branches, written, few), more.has_all(few)
+  require branches_stand_for(branches, written, few), includes(more, few)
 
   claim branches_stand_for(branches, written, more)
 }

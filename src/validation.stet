@@ -5,6 +5,7 @@ import ./conditions { Condition, FieldTest }
 import ./meaning { mentions }
 import ./places { is_blank_place, place_key }
 import ./rules { Branch, Rule, Step }
+import ./templates { TemplateSlip, parse_template }
 
 // `position` is that of the rule in its set, counting from 0.
 pub type InvalidRules = blank_default_place | in_rule(position: Size, name: Text, mistake: Mistake)
@@ -26,6 +27,7 @@ pub type Mistake =
   // Storage that takes them for one would get the item twice, and other storage needs both
   // deliveries.
   | place_spelled_two_ways(Text, Text)
+  | bad_template(Text, TemplateSlip)
 
 InvalidRules is Shown {
   fn text(self) -> Text {
@@ -51,6 +53,7 @@ fn describe(mistake: Mistake) -> Text {
     :discard_with_only_stars =>
       "has a discard, and a pattern of only stars, which every value would pass"
     :place_spelled_two_ways(first, second) => "spells the place \"{first}\" as \"{second}\""
+    :bad_template(template, slip) => "has {slip} in the template \"{template}\""
   }
 }
 
@@ -130,6 +133,7 @@ fn validate_steps(steps: [Step], edit spellings: Spellings) fails Mistake {
         first = spellings.get_or_insert(place_key(place), place)
         if first != place { fail :place_spelled_two_ways(first, place) }
       }
+      :label_filled(template) => validate_template(template)
       :first_match(branches) => validate_branches(branches, edit spellings)
       :discard | :stop | :abort(_) => {}
     }
@@ -162,6 +166,10 @@ fn validate_branches(branches: [Branch], edit spellings: Spellings) fails Mistak
     validate_condition(branch.when)
     validate_steps(branch.then, edit spellings)
   }
+}
+
+fn validate_template(template: Text) fails Mistake {
+  _ = parse_template(template) catch slip { fail :bad_template(template, slip) }
 }
 
 fn validate_condition(condition: Condition) fails Mistake {
@@ -272,6 +280,7 @@ spec fn steps_are_sound(steps: [Step]) -> Bool {
     match step {
       :label(label) => has_text(label)
       :move_to(place) | :copy_to(place) => is_visible(place)
+      :label_filled(template) => parse_template(template) returns _
       :first_match(branches) => branches_are_sound(branches)
       :discard | :stop | :abort(_) => true
     }

@@ -78,6 +78,7 @@ fn model_step(step: Step, rule: Rule, item: Item, edit asked: List<Asked>) fails
     :label(label) => :label(label)
     :move_to(place) => :move_to(place)
     :copy_to(place) => :copy_to(place)
+    :label_filled(_) => panic("templates aren't drawn yet")
     :discard => :discard
     :stop => fail Stopped { failure: none }
     :abort(reason) => fail Stopped { failure: Failure { rule: rule.name, cause: :aborted(reason) } }
