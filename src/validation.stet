@@ -5,6 +5,7 @@ import ./conditions { Condition, FieldTest }
 import ./meaning { mentions }
 import ./places { is_blank_place, place_key }
 import ./rules { Branch, Rule, Step }
+import ./spellings { Spellings }
 import ./templates { TemplateSlip, parse_template }
 
 // `position` is that of the rule in its set, counting from 0.
@@ -56,9 +57,6 @@ fn describe(mistake: Mistake) -> Text {
     :bad_template(template, slip) => "has {slip} in the template \"{template}\""
   }
 }
-
-// How each place was first spelled, by its `place_key`.
-type Spellings = Map<Text, Text>
 
 internal fn validate(default_place: Str, rules: [Rule]) fails InvalidRules {
   claim if succeeds {
