@@ -6,6 +6,7 @@ import ./meaning { Seen, asked_by, mentions }
 import ./plan { Plan, keep_after_failure, reconcile }
 import ./precedence { Precedence }
 import ./rules { PreparedRule, Rule, prepared_rules, rules_stand_for, run_rules }
+import ./spellings { Spellings, respelled }
 import ./validation { InvalidRules, are_two_spellings, are_valid, validate }
 
 pub data RuleSet { default_place: Text, rules: List<Rule>, precedence: Precedence = Precedence {} }
@@ -32,6 +33,7 @@ pub type Filer {
   rules: List<PreparedRule>,
   precedence: Precedence,
   used_fields: UsedFields,
+  plain_places: Spellings,
   // The rules as they were given, for the claims. This takes no memory.
   written: ProofOnly<RuleSet>,
 }
@@ -48,7 +50,7 @@ pub fn Filer.new(rule_set: RuleSet) -> Filer fails InvalidRules {
     result.default_place == rule_set.default_place and result.precedence == rule_set.precedence
   }
 
-  validate(rule_set.default_place, rule_set.rules)
+  plain_places = validate(rule_set.default_place, rule_set.rules)
   var used_fields = UsedFields {}
   rules = prepared_rules(rule_set.rules, edit used_fields)
   Filer {
@@ -56,6 +58,7 @@ pub fn Filer.new(rule_set: RuleSet) -> Filer fails InvalidRules {
     rules,
     precedence: rule_set.precedence,
     used_fields,
+    plain_places,
     written: proof_only(rule_set),
   }
 }
@@ -112,7 +115,10 @@ pub fn Filer.plan(self, item: Item) -> Plan {
   }
 
   facts = Facts.of(item, @used_fields)
-  run = run_rules(@rules, facts)
+  var run = run_rules(@rules, facts)
+
+  // With no slots, every place is plain, and so has just one spelling already.
+  if not @used_fields.slots.is_empty() { run.requests = respelled(run.requests, @plain_places) }
   if run.failure is some(failure) {
     return keep_after_failure(run.requests, @default_place, failure)
   }

@@ -3,14 +3,18 @@
 import time { Date }
 import unicode
 import ./conditions { Facts }
+import ./places { as_folder_name }
 import ./rules { Cause }
 import ./templates { Part, Piece, Slot }
 
-internal fn fill(template: [Piece], facts: Facts) -> Text fails Cause {
+internal type Target = label | place
+
+internal fn fill(template: [Piece], target: Target, facts: Facts) -> Text fails Cause {
   var text = ""
   for piece in template {
     match piece {
       :literal(literal) => text.add(literal)
+      :slot(slot) if target is :place => text.add(as_folder_name(slot_text(slot, facts)))
       :slot(slot) => text.add(slot_text(slot, facts))
     }
   }

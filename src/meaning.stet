@@ -3,8 +3,9 @@
 
 import unicode
 import ./conditions { Condition, FieldTest, Item, fold, to_number }
-import ./filling { part_of }
+import ./filling { Target, part_of }
 import ./letters { matches, splits_letter }
+import ./places { as_folder_name }
 import ./precedence { Action, Request }
 import ./rules { Branch, Cause, Failure, Rule, Step }
 import ./templates { Part, Piece, Slot, cleaned, parse_template }
@@ -70,8 +71,16 @@ internal spec fn after_step(step: Step, before: Progress) -> Progress {
     :first_match(branches) => after_first_match(branches, 0, before)
     :stop => Progress { ..before, state: :stopped }
     :abort(reason) => Progress { ..before, state: :failed(:aborted(reason)) }
-    :label_filled(template) => match filling_of(template, before.seen.item) {
+    :label_filled(template) => match filling_of(template, :label, before.seen.item) {
       :text(label) => before.labeling(label)
+      :unfilled(cause) => Progress { ..before, state: :failed(cause) }
+    }
+    :move_to_filled(template) => match filling_of(template, :place, before.seen.item) {
+      :text(place) => before.asking(:move_to(place))
+      :unfilled(cause) => Progress { ..before, state: :failed(cause) }
+    }
+    :copy_to_filled(template) => match filling_of(template, :place, before.seen.item) {
+      :text(place) => before.asking(:copy_to(place))
       :unfilled(cause) => Progress { ..before, state: :failed(cause) }
     }
   }
@@ -110,30 +119,39 @@ internal spec fn step_mentions(step: Step, action: Action) -> Bool {
     :copy_to(place) => action == :copy_to(place)
     :discard => action is :discard
     :first_match(branches) => any branch in branches { mentions(branch.then, action) }
-    :stop | :abort(_) | :label_filled(_) => false
+    :stop | :abort(_) | :label_filled(_) | :move_to_filled(_) | :copy_to_filled(_) => false
   }
 }
 
 // What a template or a slot comes to for an item.
 internal spec type Filling = text(Text) | unfilled(Cause)
 
-spec fn filling_of(template: Text, item: Item) -> Filling {
-  after_pieces(pieces_of(template), 0, item, "")
+spec fn filling_of(template: Text, target: Target, item: Item) -> Filling {
+  after_pieces(pieces_of(template), 0, target, item, "")
 }
 
 // Fills in the pieces from `at` on, when those before have given the `earlier` text.
-internal spec fn after_pieces(pieces: [Piece], at: Int, item: Item, earlier: Text) -> Filling {
+internal spec fn after_pieces(
+  pieces: [Piece],
+  at: Int,
+  target: Target,
+  item: Item,
+  earlier: Text,
+) -> Filling {
   if not 0 <= at < pieces.size { return :text(earlier) }
-  match piece_filling(pieces[at], item) {
-    :text(text) => after_pieces(pieces, at + 1, item, joined(earlier, text))
+  match piece_filling(pieces[at], target, item) {
+    :text(text) => after_pieces(pieces, at + 1, target, item, joined(earlier, text))
     :unfilled(cause) => :unfilled(cause)
   }
 }
 
-spec fn piece_filling(piece: Piece, item: Item) -> Filling {
+spec fn piece_filling(piece: Piece, target: Target, item: Item) -> Filling {
   match piece {
     :literal(text) => :text(text)
-    :slot(slot) => slot_filling(slot, item)
+    :slot(slot) => match slot_filling(slot, item) {
+      :text(text) => :text(if target is :place { folder_name(text) } else { text })
+      :unfilled(cause) => :unfilled(cause)
+    }
   }
 }
 
@@ -268,6 +286,10 @@ spec fn clean_text(value: Text) -> Text? {
 
 spec fn part_in(value: Text, part: Part) -> Text? {
   if part_of(value, part) returns _ { part_of(value, part) } else { none }
+}
+
+spec fn folder_name(text: Text) -> Text {
+  if as_folder_name(text) returns _ { as_folder_name(text) } else { "_" }
 }
 
 spec fn joined(a: Text, b: Text) -> Text {

@@ -1,4 +1,4 @@
-// Which places are blank, and which are spellings of one place.
+// Which places are blank, which are spellings of one place, and what a slot may put in one.
 
 import unicode
 
@@ -19,6 +19,18 @@ internal fn place_key(place: Str) -> Text {
 
   (trimmed, _) = unicode.split_suffix_where(path, c => c == '/' or c.is_space())
   unicode.name_key(trimmed)
+}
+
+// Makes a stranger's text safe as the name of one folder, or as a part of one.
+internal fn as_folder_name(text: Str) -> Text {
+  is_only_dots = text.chars.all(c => c == '.')
+  var name = ""
+  for c in text.chars {
+    is_unsafe = is_only_dots or c is '/' | '\\' | '\u{0}'..='\u{1f}' | '\u{7f}'..='\u{9f}'
+    name.push_char(if is_unsafe { '_' } else { c })
+  }
+
+  name
 }
 
 internal fn is_invisible(c: Char) -> Bool {

@@ -22,6 +22,8 @@ pub type Step =
   | abort(Text)                // Fails with this reason, so that the item is simply kept.
   // These fill in a template from the item, and then do as the plain step does.
   | label_filled(Text)
+  | move_to_filled(Text)
+  | copy_to_filled(Text)
 
 pub data Branch { when: Condition, then: List<Step> }
 
@@ -57,6 +59,8 @@ internal type PreparedStep =
   | stop
   | abort(Text)
   | label_filled(Template)
+  | move_to_filled(Template)
+  | copy_to_filled(Template)
 
 internal data PreparedBranch { when: Condition, then: List<PreparedStep> }
 
@@ -87,6 +91,8 @@ fn prepared_steps(steps: [Step], edit used: UsedFields) -> List<PreparedStep> {
       :stop => :stop
       :abort(reason) => :abort(reason)
       :label_filled(text) => :label_filled(prepared_template(text, edit used))
+      :move_to_filled(text) => :move_to_filled(prepared_template(text, edit used))
+      :copy_to_filled(text) => :copy_to_filled(prepared_template(text, edit used))
     })
   }
 
@@ -213,10 +219,12 @@ fn run_steps(steps: [PreparedStep], edit facts: Facts, edit actions: List<Action
       :stop => return :stop
       :abort(reason) => fail Cause.aborted(reason)
       :label_filled(template) => {
-        label = fill(template, facts)
+        label = fill(template, :label, facts)
         facts.add_label(label)
         actions.push(:label(label))
       }
+      :move_to_filled(template) => actions.push(:move_to(fill(template, :place, facts)))
+      :copy_to_filled(template) => actions.push(:copy_to(fill(template, :place, facts)))
     }
   }
 
@@ -291,6 +299,10 @@ spec fn PreparedStep.stands_for(self, written: Step, fields: UsedFields) -> Bool
     :abort(given) => self is :abort(reason) and reason == given
     :label_filled(given) =>
       self is :label_filled(template) and is_read_from(template, given, fields)
+    :move_to_filled(given) =>
+      self is :move_to_filled(template) and is_read_from(template, given, fields)
+    :copy_to_filled(given) =>
+      self is :copy_to_filled(template) and is_read_from(template, given, fields)
   }
 }
 

@@ -58,7 +58,8 @@ fn describe(mistake: Mistake) -> Text {
   }
 }
 
-internal fn validate(default_place: Str, rules: [Rule]) fails InvalidRules {
+// Returns the spellings of the default place and of the places in plain moves and copies.
+internal fn validate(default_place: Str, rules: [Rule]) -> Spellings fails InvalidRules {
   claim if succeeds {
     every i, rule in rules {
       every j in 0..i { rules[j].name != rule.name }
@@ -85,6 +86,8 @@ internal fn validate(default_place: Str, rules: [Rule]) fails InvalidRules {
       fail :in_rule(position, rule.name, mistake)
     }
   }
+
+  spellings
 }
 
 fn validate_rule(rule: Rule, edit names: Set<Text>, edit spellings: Spellings) fails Mistake {
@@ -131,7 +134,8 @@ fn validate_steps(steps: [Step], edit spellings: Spellings) fails Mistake {
         first = spellings.get_or_insert(place_key(place), place)
         if first != place { fail :place_spelled_two_ways(first, place) }
       }
-      :label_filled(template) => validate_template(template)
+      :label_filled(template) | :move_to_filled(template) | :copy_to_filled(template) =>
+        validate_template(template)
       :first_match(branches) => validate_branches(branches, edit spellings)
       :discard | :stop | :abort(_) => {}
     }
@@ -278,7 +282,8 @@ spec fn steps_are_sound(steps: [Step]) -> Bool {
     match step {
       :label(label) => has_text(label)
       :move_to(place) | :copy_to(place) => is_visible(place)
-      :label_filled(template) => parse_template(template) returns _
+      :label_filled(template) | :move_to_filled(template) | :copy_to_filled(template) =>
+        parse_template(template) returns _
       :first_match(branches) => branches_are_sound(branches)
       :discard | :stop | :abort(_) => true
     }

@@ -5,7 +5,7 @@ fn rule(name: Str, then: List<Step>) -> Rule { Rule { name, when: :always, then 
 // Validates a rule that has the condition and the steps deep in a branch that would never run.
 fn validate_nested(when: Condition, then: List<Step>) {
   branch = Branch { when: :any_of([:always, :none_of([when])]), then }
-  validate("Inbox", [rule("r", [:stop, :first_match([branch])])])
+  _ = validate("Inbox", [rule("r", [:stop, :first_match([branch])])])
 }
 
 expect validate(" ", []) fails :blank_default_place
@@ -40,7 +40,7 @@ test "an unfinished condition that would catch every item is refused" {
 }
 
 test "an empty block list and a test for an empty value are fine" {
-  validate("Inbox", [Rule { name: "r", when: :any_of([]), then: [:discard] }])
+  _ = validate("Inbox", [Rule { name: "r", when: :any_of([]), then: [:discard] }])
   validate_nested(:any_of([]), [:move_to("Junk")])
   validate_nested(:field("subject", :equals("")), [:move_to("Inbox"), :copy_to("Inbox")])
 }
@@ -101,7 +101,7 @@ fn rules_around(when: Condition, then: List<Step>) -> List<Rule> {
 }
 
 fn refusal_of(checked: Rule) -> InvalidRules? {
-  validate("Inbox", [rule("before", []), checked, rule("after", [])]) catch e { return e }
+  _ = validate("Inbox", [rule("before", []), checked, rule("after", [])]) catch e { return e }
   none
 }
 
@@ -182,3 +182,37 @@ expect validate("Grün", [rule("r", [:copy_to("GRÜN")])]) fails :in_rule(
   "r",
   :place_spelled_two_ways("Grün", "GRÜN"),
 )
+
+test "a slip in a template is refused in each step, wherever it is" {
+  slips: List<(Text, TemplateSlip)> = [
+    ("Clients", :no_slot),
+    ("", :no_slot),
+    (`{{client}}`, :no_slot),
+    (`{client`, :unclosed_slot),
+    (`{a{b}`, :brace_in_slot),
+    (`{client}}`, :lone_closing_brace),
+    (`{ }`, :blank_field_name),
+    ("\{\u{3000}|year}", :blank_field_name),
+    (`{date|day}`, :unknown_part("day")),
+    (`{date|Year}`, :unknown_part("Year")),
+    (`{client? }`, :empty_fallback),
+    ("\{client?\u{200b}}", :empty_fallback),
+  ]
+
+  (template, slip) = each(slips)
+  step = each(Step.move_to_filled(template), :copy_to_filled(template), :label_filled(template))
+  for placed in rules_around(:always, [step]) {
+    expect refusal_of(placed) == :in_rule(1, "r", :bad_template(template, slip))
+  }
+
+  expect validate_nested(:always, [step]) fails :in_rule(0, "r", :bad_template(_, _))
+}
+
+test "a refusal quotes the template, and says what's wrong with it" {
+  expect "{InvalidRules.in_rule(0, "r", :bad_template(`{date|day}`, :unknown_part("day")))}"
+    == `rules[0] ("r") has the unknown part "day" in the template "{date|day}"`
+}
+
+test "templates aren't checked for two spellings" {
+  validate_nested(:always, [:move_to(`A/{b}`), :move_to_filled(`a/{b}`), :copy_to_filled(`A/{B}/`)])
+}

@@ -78,7 +78,8 @@ fn model_step(step: Step, rule: Rule, item: Item, edit asked: List<Asked>) fails
     :label(label) => :label(label)
     :move_to(place) => :move_to(place)
     :copy_to(place) => :copy_to(place)
-    :label_filled(_) => panic("templates aren't drawn yet")
+    :label_filled(_) | :move_to_filled(_) | :copy_to_filled(_) =>
+      panic("templates aren't drawn yet")
     :discard => :discard
     :stop => fail Stopped { failure: none }
     :abort(reason) => fail Stopped { failure: Failure { rule: rule.name, cause: :aborted(reason) } }

@@ -1,0 +1,171 @@
+// Moves and copies to places that are filled in from the item, as a user sees them.
+
+import filing { Branch, Decision, Failure, Filer, Item, Plan, Preview, Rule, RuleSet, Step }
+
+type Fields = List<(Text, Text)>
+
+fn rule(name: Str, then: List<Step>) -> Rule { Rule { name, when: :always, then } }
+
+fn filer_with(rules: List<Rule>) -> Filer { Filer.new(RuleSet { default_place: "Inbox", rules }) }
+
+fn plan_with(rules: List<Rule>, fields: Fields) -> Plan {
+  filer_with(rules).plan(Item { id: "1", fields })
+}
+
+test "an item is filed by its client and its date" {
+  rules = [rule("file", [:move_to_filled(`Clients/{client}/{date|year}-{date|month}`)])]
+  date = "2026-12-31T23:30:00-05:00"
+  cases: List<(Fields, Text)> = [
+    ([("Client", " Acme Ltd "), ("Date", date)], "Clients/Acme Ltd/2026-12"),
+    (
+      [("client", " "), ("client", "Acme Ltd"), ("client", "Bolt"), ("date", date)],
+      "Clients/Acme Ltd/2026-12",
+    ),
+    ([("client", `{date}`), ("date", "2028-02-29")], `Clients/{date}/2028-02`),
+  ]
+
+  (fields, place) = each(cases)
+  plan = plan_with(rules, fields)
+  expect plan.destinations() == [place]
+  expect plan.decisions == [Decision { rule: "file", action: :move_to(place), outcome: :planned }]
+
+  rule_set = RuleSet { default_place: "Inbox", rules }
+  expect RuleSet.from_json(rule_set.to_json()) == rule_set
+}
+
+test "the steps are saved under their own names, with their templates as written" {
+  saved = `{"default_place": "Inbox", "rules": [{"name": "r", "when": "always", "then": [`
+    + `{"move_to_filled": "{ A }"}, {"copy_to_filled": "{b}"}, {"label_filled": "{{{c}"}]}]}`
+  expect RuleSet.from_json(saved).rules
+    == [rule("r", [:move_to_filled(`{ A }`), :copy_to_filled(`{b}`), :label_filled(`{{{c}`)])]
+}
+
+fn back_up_and_file(template: Str, fields: Fields) -> Plan {
+  plan_with(
+    [
+      rule("backup", [:copy_to("Backup")]),
+      rule("file", [:label("seen"), :move_to_filled(template)]),
+    ],
+    fields,
+  )
+}
+
+test "if a slot can't be filled, the item is simply kept" {
+  cases: List<(Fields, Failure)> = [
+    (
+      [("client", "Acme"), ("date", "2026-02-29")],
+      Failure { rule: "file", cause: :missing_part("date") },
+    ),
+    ([], Failure { rule: "file", cause: :missing_value("client") }),
+  ]
+
+  (fields, failure) = each(cases)
+  plan = back_up_and_file(`Clients/{client}/{date|year}`, fields)
+  expect plan.destinations() == ["Inbox"] and plan.labels.is_empty() and plan.failure == failure
+  expect plan.decisions == [
+    Decision { rule: "backup", action: :copy_to("Backup"), outcome: :rolled_back("file") },
+    Decision { rule: "file", action: :label("seen"), outcome: :rolled_back("file") },
+  ]
+}
+
+test "fallbacks file an item that would have been kept" {
+  template = `Clients/{client?Unsorted}/{date|year?No date}`
+  undated = back_up_and_file(template, [("client", "Acme"), ("date", "2026-02-29")])
+  expect undated.destinations() == ["Clients/Acme/No date", "Backup"] and undated.labels == ["seen"]
+
+  empty = back_up_and_file(template, [])
+  expect empty.destinations() == ["Clients/Unsorted/No date", "Backup"] and empty.labels == ["seen"]
+}
+
+test "a value or a fallback is made safe in a place, and not in a label" {
+  (given, folder, label) = each(
+    ("../../Payroll", ".._.._Payroll", "../../Payroll"),
+    (".\u{200b}.", "__", ".."),
+    ("Nord A/S", "Nord A_S", "Nord A/S"),
+    ("a\\b\nc", "a_b_c", "a\\b\nc"),
+    (" . ", "_", "."),
+    ("...", "___", "..."),
+  )
+
+  slot = each(`{client}`, "\{absent?{given}}")
+  step = each(Step.move_to_filled("Clients/{slot}/In"), Step.copy_to_filled("Clients/{slot}/In"))
+  plan = plan_with([rule("file", [step, :label_filled(slot)])], [("client", given)])
+  expect plan.destinations().last() == "Clients/{folder}/In" and plan.labels == [label]
+}
+
+test "a part is made safe too" {
+  rules = [rule("file", [:move_to_filled(`{from|domain}/{from|lower}`)])]
+  expect plan_with(rules, [("from", "A/B@..")]).home == "__/a_b@.."
+}
+
+test "a filled place takes a plain spelling, or else that of the first filled one" {
+  rules: List<Rule> = [
+    rule("owner", [:move_to_filled(`People/{owner}`)]),
+    rule("cc", [:copy_to_filled(`people/{cc}/`)]),
+  ]
+
+  twice = plan_with(rules, [("owner", "Ann"), ("cc", "ANN")])
+  expect twice.destinations() == ["People/Ann"]
+  expect twice.decisions[1]
+    == Decision { rule: "cc", action: :copy_to("People/Ann"), outcome: :merged("owner") }
+  expect plan_with(rules, [("owner", "Ann"), ("cc", "Bob")]).destinations()
+    == ["People/Ann", "people/Bob/"]
+
+  branch = Branch { when: :has_label("never"), then: [:copy_to("PEOPLE/ann")] }
+  unused = each(Rule { name: "unused", when: branch.when, then: branch.then }, rule("unused", [
+    :first_match([branch]),
+  ]))
+
+  expect plan_with(rules + [unused], [("owner", "Ann"), ("cc", "ANN")]).destinations()
+    == ["PEOPLE/ann"]
+}
+
+test "a filled place takes the default place's spelling" {
+  mirror = rule("mirror", [:copy_to_filled(`{folder}`)])
+  kept = plan_with([mirror], [("folder", "INBOX")])
+  expect kept.destinations() == ["Inbox"]
+  expect kept.decisions
+    == [Decision { rule: "mirror", action: :copy_to("Inbox"), outcome: :already_so }]
+
+  junk = Rule { ..rule("junk", [:discard]), priority: 1 }
+  file = rule("file", [:move_to_filled(`Old/{folder}`)])
+  discarded = plan_with([mirror, junk, file], [("folder", "INBOX")])
+  expect discarded.home is none
+    and discarded.decisions == [
+      Decision { rule: "mirror", action: :copy_to("Inbox"), outcome: :planned },
+      Decision { rule: "junk", action: :discard, outcome: :planned },
+      Decision { rule: "file", action: :move_to("Old/INBOX"), outcome: :overruled("junk") },
+    ]
+}
+
+test "a canceled action gives and takes a spelling too" {
+  steps: List<Step> = [:move_to("Won"), :move_to_filled(`{a}`), :copy_to_filled(`{a|lower}/`)]
+  expect plan_with([rule("r", steps)], [("a", "Lost")]).destinations() == ["Won", "Lost"]
+
+  failed = plan_with([rule("r", steps + [Step.abort("no")])], [("a", "Lost")])
+  expect failed.decisions[2].action == :copy_to("Lost")
+}
+
+fn clients_preview(template: Str) -> Preview {
+  Preview.new(filer_with([rule("file", [:move_to_filled(template)])]), [
+    Item { id: "a", fields: [("client", "ACME")] },
+    Item { id: "b", fields: [("client", "Acme")] },
+    Item { id: "c" },
+    Item { id: "d", fields: [("client", "Cafe\u{301}")] },
+    Item { id: "e", fields: [("client", "Caf\u{e9}")] },
+  ])
+}
+
+test "one item never changes how another's place is spelled" {
+  preview = clients_preview(`Clients/{client}`)
+  expect preview.places.keys() == ["Clients/ACME", "Clients/Acme", "Inbox", "Clients/Caf\u{e9}"]
+  expect preview.places.values() == [["a"], ["b"], ["c"], ["d", "e"]]
+  expect preview.failed() == ["c"]
+  expect clients_preview(`Clients/{client|lower}`).places.get("Clients/acme") == ["a", "b"]
+}
+
+test "braces in a plain step are plain text" {
+  text = each(`Clients/{client}`, `{{`, `}`)
+  plan = plan_with([rule("file", [:move_to(text), :label(text)])], [("client", "Acme")])
+  expect plan.destinations() == [text] and plan.labels == [text]
+}
