@@ -69,6 +69,41 @@ fn large_field() -> Bool {
   filer_with([rule]).plan(item).home == "Found"
 }
 
+fn large_filled_batch() -> Bool {
+  step = Step.move_to_filled(`Clients/{client}/{date|year}`)
+  items = List.filled_by(100_000, n => Item {
+    id: "{n}",
+    fields: [("Client", "Client {n % 200}"), ("Date", "{2022 + n / 20_000}-03-04T05:06:07Z")],
+  })
+
+  places =
+    Preview.new(filer_with([Rule { name: "file", when: :always, then: [step] }]), items).places
+  places.size == 1000 and places.get("Clients/Client 7/2026")?.size == 100
+}
+
+// Each rule fills its own place twice, in two spellings, from one of the item's 100,000 fields.
+fn many_filled_places() -> Bool {
+  filer = filer_with(List.filled_by(100_000, n => Rule {
+    name: "rule {n}",
+    when: :always,
+    then: [:copy_to_filled("A/\{f{n}}"), :copy_to_filled("a/\{f{n}|lower}/")],
+  }))
+
+  plan = filer.plan(Item { id: "1", fields: List.filled_by(100_000, n => ("f{n}", "Place {n}")) })
+  plan.copies.size == 100_000 and plan.decisions.size == 200_000
+}
+
+fn large_template() -> Bool {
+  rule = Rule { name: "r", when: :always, then: [:move_to_filled(`{a}/{{`.repeat(500_000))] }
+  filer_with([rule]).plan(Item { id: "1", fields: [("a", ".")] }).home == `_/{`.repeat(500_000)
+}
+
+fn large_filled_value() -> Bool {
+  rule = Rule { name: "r", when: :always, then: [:move_to_filled(`{body|lower}`)] }
+  item = Item { id: "1", fields: [("body", "Cafe\u{301}/".repeat(1_750_000))] }
+  filer_with([rule]).plan(item).home == "café_".repeat(1_750_000)
+}
+
 data WrongAnswer { name: Text }
 
 fn check_case<E>(name: Str, is_right: fn() -> Bool fails E) {
@@ -83,4 +118,8 @@ fn main() {
   check_case("10,000 levels of nesting", () => deep_nesting())
   check_case("10,000 levels around a discard", () => deep_discard())
   check_case("a field of 12 MB", () => large_field())
+  check_case("100,000 items filed by one template", () => large_filled_batch())
+  check_case("100,000 filled places for one item", () => many_filled_places())
+  check_case("a template with 500,000 slots", () => large_template())
+  check_case("a slot's value of 12 MB", () => large_filled_value())
 }

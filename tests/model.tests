@@ -2,7 +2,7 @@
 // drawn from a few names, so that they often clash and repeat each other.
 
 import filing {
-  Action, Branch, Condition, Decision, Failure, FieldTest, Filer, Item, Outcome, Precedence,
+  Action, Branch, Cause, Condition, Decision, Failure, FieldTest, Filer, Item, Outcome, Precedence,
   Preview, Rule, RuleSet, Step,
 }
 import random { Rng }
@@ -16,8 +16,18 @@ test "plans and previews agree with the model" (seed: u64, precedence: Precedenc
     priority: rng.below(3) - 1,
   })
 
-  rule_set = RuleSet { default_place: "Inbox", rules, precedence }
   items = List.filled_by(8, at => draw_item(edit rng, "item {at}"))
+  expect_agreement(RuleSet { default_place: "Inbox", rules, precedence }, items)
+
+  // The same again, with templates in some of the steps and more values for their slots.
+  filling = rules.map(rule => Rule { ..rule, then: with_templates(edit rng, rule.then) })
+  expect_agreement(
+    RuleSet { default_place: "Inbox", rules: filling, precedence },
+    items.map(item => with_slot_values(edit rng, item)),
+  )
+}
+
+fn expect_agreement(rule_set: RuleSet, items: [Item]) {
   preview = Preview.new(Filer.new(rule_set), items)
   for item in items {
     plan = preview.plans.get(item.id) else panic("every item has a plan")
@@ -28,7 +38,7 @@ test "plans and previews agree with the model" (seed: u64, precedence: Precedenc
     expect preview.failed().has(item.id) == (model.failure is not none)
   }
 
-  for place in places {
+  for place in places + preview.places.keys() {
     landing = items.filter(item => {
       model = model_plan(rule_set, item)
       model.home == place or model.copies.has(place)
@@ -63,6 +73,15 @@ fn model_plan(rule_set: RuleSet, item: Item) -> ModelPlan {
     }
   }
 
+  known = plain_places(rule_set.rules.flat_map(rule => rule.then))
+    + ["Inbox"]
+    + asked.filter_map(one => place_of(one.action))
+  for edit one in asked {
+    place = place_of(one.action) else continue
+    spelling = known.first_where(other => same_place(other, place)) else panic("it's listed itself")
+    one.action = if one.action is :move_to(_) { :move_to(spelling) } else { :copy_to(spelling) }
+  }
+
   failed = failure else return model_reconcile(asked, rule_set.precedence, item)
   decisions = asked.map(one => Decision {
     rule: one.rule,
@@ -78,8 +97,9 @@ fn model_step(step: Step, rule: Rule, item: Item, edit asked: List<Asked>) fails
     :label(label) => :label(label)
     :move_to(place) => :move_to(place)
     :copy_to(place) => :copy_to(place)
-    :label_filled(_) | :move_to_filled(_) | :copy_to_filled(_) =>
-      panic("templates aren't drawn yet")
+    :label_filled(template) => :label(model_fill(template, false, rule, item))
+    :move_to_filled(template) => :move_to(model_fill(template, true, rule, item))
+    :copy_to_filled(template) => :copy_to(model_fill(template, true, rule, item))
     :discard => :discard
     :stop => fail Stopped { failure: none }
     :abort(reason) => fail Stopped { failure: Failure { rule: rule.name, cause: :aborted(reason) } }
@@ -94,6 +114,47 @@ fn model_step(step: Step, rule: Rule, item: Item, edit asked: List<Asked>) fails
 
   asked.push(Asked { rule: rule.name, priority: rule.priority, action })
 }
+
+// No template here has a real brace, and the only part is `lower` or `domain`.
+fn model_fill(template: Str, is_place: Bool, rule: Rule, item: Item) -> Text fails Stopped {
+  (before, opened) = template.cut('{')
+  (slot, after) = (opened else return template).cut('}')
+  (wanted, fallback) = slot.cut('?')
+  (name, part) = wanted.cut('|')
+  field = item.fields.first_where(one => same(one.0, name) and not one.1.is_blank())
+  value = field?.1.trim() else ""
+  var text: Text = match part {
+    none => value
+    some("lower") => value.lower_ascii()
+    some(_) => (value.cut_last('@').1 else "").lower_ascii()
+  }
+
+  if text == "" {
+    key = name.lower_ascii()
+    cause: Cause = if value == "" { :missing_value(key) } else { :missing_part(key) }
+    text = fallback else fail Stopped { failure: Failure { rule: rule.name, cause } }
+  }
+
+  if is_place {
+    text = text.replace(if text.count(".") == text.size { "." } else { "/" }, "_")
+  }
+
+  before + text + model_fill(after else "", is_place, rule, item)
+}
+
+fn plain_places(steps: [Step]) -> List<Text> {
+  steps.flat_map(step => match step {
+    :first_match(branches) => branches.flat_map(branch => plain_places(branch.then))
+    :move_to(place) | :copy_to(place) => [place]
+    else => []
+  })
+}
+
+fn place_of(action: Action) -> Text? {
+  if action is :move_to(place) | :copy_to(place) { place } else { none }
+}
+
+fn same_place(a: Str, b: Str) -> Bool { same(a.trim_suffix("/"), b.trim_suffix("/")) }
 
 fn model_holds(condition: Condition, rule: Rule, item: Item, asked: [Asked]) -> Bool fails Stopped {
   match condition {
@@ -245,5 +306,41 @@ fn draw_steps(edit rng: Rng, depth: Int) -> List<Step> {
       when: draw_condition(edit rng, 1),
       then: draw_steps(edit rng, depth - 1),
     }))
+  })
+}
+
+const templates: List<Text> = [
+  `{to}`,
+  `{To?bills}/`,
+  `{to|lower?Red}`,
+  `{to|domain?..}`,
+  `{cc?a/b}`,
+  `A/{cc|domain}/{from}`,
+  `a/{to?A}`,
+]
+
+const slot_values: List<Text> = [
+  " ", "INBOX", "backup ", "Red", "A_b", "a/B", "..", "a@Bills", "a@",
+]
+
+fn with_slot_values(edit rng: Rng, item: Item) -> Item {
+  more = List.filled_by(
+    rng.below(6),
+    _ => (draw(edit rng, ["to", "TO", "cc"]), draw(edit rng, slot_values)),
+  )
+  Item { ..item, fields: item.fields + more }
+}
+
+fn with_templates(edit rng: Rng, steps: [Step]) -> List<Step> {
+  steps.map(step => match step {
+    :first_match(branches) => Step.first_match(branches.map(branch => Branch {
+      when: branch.when,
+      then: with_templates(edit rng, branch.then),
+    }))
+    _ if rng.below(2) == 0 => step
+    :label(_) => Step.label_filled(draw(edit rng, templates))
+    :move_to(_) => Step.move_to_filled(draw(edit rng, templates))
+    :copy_to(_) => Step.copy_to_filled(draw(edit rng, templates))
+    else => step
   })
 }

@@ -2,6 +2,7 @@
 
 import filing { Decision, Filer, InvalidRules, Item, Plan, Rule, RuleSet, Step }
 import random { Rng }
+import unicode
 
 fn plan_with(rules: List<Rule>, default_place: Str = "Inbox") -> Plan {
   item = Item { id: "1", fields: [("from", "ann@example.com"), ("subject", "Hello")] }
@@ -174,4 +175,90 @@ test "slashes and invisible characters count in everything but a place" {
   ])
 
   expect plan.home == "Inbox" and plan.labels == ["a", "a{mark}", mark]
+}
+
+// Filled places, in which a stranger writes the value.
+
+fn plan_for_values(steps: List<Step>, a: Str, b: Str) -> Plan {
+  rules = [Rule { name: "r", when: :always, then: steps }]
+  item = Item { id: "1", fields: [("a", a), ("b", b)] }
+  Filer.new(RuleSet { default_place: "Inbox", rules }).plan(item)
+}
+
+test "no folder gets an item twice when it's filled in, and two folders both get it" (seed: u64) {
+  var rng = random.new(seed)
+  for first_row in 0..names.size {
+    folder = draw_folder(edit rng, first_row)
+    other = if rng.below(3) == 0 { folder } else { draw_folder(edit rng, first_row) }
+    first = spell_above(edit rng, folder)
+    second = spell_above(edit rng, other)
+    move = if rng.below(2) == 0 {
+      Step.move_to("{first}Café")
+    } else {
+      :move_to_filled("{first}\{a}")
+    }
+
+    steps: List<Step> = [move, :copy_to_filled("{second}\{b}/")]
+    plan = plan_for_values(steps, "Café", " CA\u{200b}FE\u{301}")
+    expect plan.destinations()
+      == if folder == other { ["{first}Café"] } else { ["{first}Café", "{second}CAFÉ/"] }
+  }
+}
+
+// Spells a folder so that the name of one inside it can follow.
+fn spell_above(edit rng: Rng, folder: Folder) -> Text {
+  start = if folder.starts_with_slash { "/" } else { "" }
+  start
+    + folder.path.map(row => draw(edit rng, names[row]) + "/" + draw_run(edit rng, ["/"])).join("")
+}
+
+// The levels that a path has for storage that ignores invisible characters and outer whitespace.
+fn levels_of(place: Str) -> List<Text> {
+  var visible: Text = place
+  for invisible in invisibles { visible = visible.replace(invisible, "") }
+  visible.replace(`\`, "/").split('/').map(level => unicode.trim(level))
+}
+
+test "a slot never adds, removes or climbs a level" (seed: u64) {
+  var rng = random.new(seed)
+  awkward: List<Text> = [
+    ".",
+    ".",
+    ".",
+    "..",
+    "/",
+    `\`,
+    "@",
+    ">",
+    " ",
+    "\n",
+    "\u{0}",
+    "\u{200b}",
+    "\u{a0}",
+  ]
+  for slots in [`{a}`, `{a}{b}`, `.{a}`, `{a}.`, `{a|domain}`, `{a|lower} `, `{a?..}`] {
+    a = draw_run(edit rng, awkward) + draw_run(edit rng, awkward + invisibles)
+    plan = plan_for_values([:move_to_filled("Top/{slots}/In")], a, draw_run(edit rng, awkward))
+    if plan.failure is not none {
+      expect plan.destinations() == ["Inbox"]
+    } else {
+      expect levels_of(plan.home else "") is ["Top", level, "In"] and level is not "" | "." | ".."
+    }
+  }
+}
+
+test "in all of Unicode, a slot replaces just the slashes and the control characters" {
+  set_time_limit(120s)
+  rules = [rule("r", :move_to_filled(`{a}`))]
+  filer = Filer.new(RuleSet { default_place: "Inbox", rules })
+  for code in 0..=0x10ffff {
+    c = Char.of(u32(code)) else continue
+    home = filer.plan(Item { id: "1", fields: [("a", "1{c}2")] }).home
+    if c is '/' | '\\' or unicode.category(c) is :control {
+      expect home == "1_2"
+    } else {
+      expect home == if invisibles.has("{c}") { "12" } else { unicode.nfc("1{c}2") }
+      expect home is some(place) and not place.has('/') and not place.has('\\')
+    }
+  }
 }
