@@ -2,8 +2,10 @@
 
 import unicode
 import ./letters
-import ./meaning { Seen, answer_of, field_answer, folded, is_match, is_untestable, key_of }
-import ./templates { cleaned }
+import ./meaning {
+  Seen, answer_of, field_answer, first_value, folded, is_match, is_untestable, key_of,
+}
+import ./templates { SlotText, cleaned }
 
 // A message, an upload, a task or anything else that gets filed.
 pub data Item {
@@ -44,7 +46,7 @@ internal data UsedFields { tested: Set<Text> = Set(), slots: Set<Text> = Set() }
 // An item as conditions and slots see it. Labels and fields go by their `unicode.name_key`.
 internal type Facts {
   values: Map<Text, List<Text>>,
-  internal readonly slot_values: Map<Text, Text>,
+  internal readonly slot_values: Map<Text, SlotText>,
   internal readonly labels: Set<Text>,
   // For the claims: what these facts stand for, and the fields whose values were kept.
   internal readonly seen: ProofOnly<Seen>,
@@ -55,14 +57,19 @@ internal type Facts {
     lists_values(@values, key, @seen.item, @seen.item.fields.size)
   }
 
+  claim every key in @kept_fields.slots {
+    @slot_values.get(key) == first_value(@seen.item, key, @seen.item.fields.size)
+  }
+
 // Only the fields that are used are kept, so a large body costs nothing unless a rule reads it.
 internal fn Facts.of(item: Item, used: UsedFields) -> Facts {
   claim result.seen == Seen { item }
   claim identical(result.kept_fields, used)
 
-  var values = Map<Text, List<Text>>(), slot_values = Map<Text, Text>()
+  var values = Map<Text, List<Text>>(), slot_values = Map<Text, SlotText>()
   for at, (name, value) in item.fields {
     invariant every kept in used.tested { lists_values(values, kept, item, at) }
+    invariant every kept in used.slots { slot_values.get(kept) == first_value(item, kept, at) }
 
     key = unicode.name_key(name)
     if used.tested.has(key) { values.get_or_insert(key, []).push(fold(value)) }

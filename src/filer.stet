@@ -2,12 +2,17 @@
 
 import json { Json }
 import ./conditions { Facts, Item, UsedFields }
-import ./meaning { Seen, asked_by, mentions }
+import ./meaning { Seen, asked_by, calls_for, fills, fills_any_spelling, mentions }
 import ./plan { Plan, keep_after_failure, reconcile }
-import ./precedence { Precedence }
-import ./rules { PreparedRule, Rule, prepared_rules, rules_stand_for, run_rules }
-import ./spellings { Spellings, respelled }
-import ./validation { InvalidRules, are_two_spellings, are_valid, validate }
+import ./precedence { Precedence, Request }
+import ./rules {
+  PreparedRule, Rule, no_slots_fill_nothing, prepared_rules, rules_stand_for, run_rules,
+}
+import ./spellings {
+  Spellings, changes_only_spellings, has_one_spelling, in_one_spelling, is_plain,
+  leaves_one_spelling, respelled,
+}
+import ./validation { InvalidRules, are_two_spellings, are_valid, is_place, lists_places, validate }
 
 pub data RuleSet { default_place: Text, rules: List<Rule>, precedence: Precedence = Precedence {} }
 
@@ -40,6 +45,7 @@ pub type Filer {
   claim @default_place == @written.default_place and @precedence == @written.precedence
   claim are_valid(@written.default_place, @written.rules)
   claim rules_stand_for(@rules, @written.rules, @used_fields)
+  claim lists_places(@plain_places, @written.default_place, @written.rules)
 
 // Checks every rule, including branches that may never run, before any item is at stake.
 pub fn Filer.new(rule_set: RuleSet) -> Filer fails InvalidRules {
@@ -67,6 +73,7 @@ pub fn Filer.new(rule_set: RuleSet) -> Filer fails InvalidRules {
 // keep the item as it is, and its `failure` says why.
 pub fn Filer.plan(self, item: Item) -> Plan {
   spec asked = asked_by(@written.rules, item)
+  spec requests = in_one_spelling(asked.requests, @plain_places)
 
   claim terminates
   claim result.does_what_is_planned() and result.does_only_what_is_planned(@default_place)
@@ -86,19 +93,19 @@ pub fn Filer.plan(self, item: Item) -> Plan {
   // The harm: a plan does something that the rule it names never said.
   claim every decision in result.decisions {
     any rule in @written.rules {
-      rule.name == decision.rule and mentions(rule.then, decision.action)
+      rule.name == decision.rule and calls_for(rule.then, item, decision.action)
     }
   }
 
   // Nothing that the rules asked for is missing from the plan.
-  claim result.answers(asked.requests) and result.failure == asked.failure
+  claim result.answers(requests) and result.failure == asked.failure
 
   claim if result.failure is none {
-    result.follows(@precedence, asked.requests) and result.loses_no_copy(asked.requests)
+    result.follows(@precedence, requests) and result.loses_no_copy(requests)
   }
 
   claim if result.failure is none {
-    result.gives_true_reasons(@precedence, asked.requests, Seen { item })
+    result.gives_true_reasons(@precedence, requests, Seen { item })
   }
 
   // The harm: an item ends up with one label twice.
@@ -117,6 +124,9 @@ pub fn Filer.plan(self, item: Item) -> Plan {
   facts = Facts.of(item, @used_fields)
   var run = run_rules(@rules, facts)
 
+  proof spells_as_written(self, item)
+  proof leaves_one_spelling(asked.requests, @plain_places)
+
   // With no slots, every place is plain, and so has just one spelling already.
   if not @used_fields.slots.is_empty() { run.requests = respelled(run.requests, @plain_places) }
   if run.failure is some(failure) {
@@ -124,4 +134,33 @@ pub fn Filer.plan(self, item: Item) -> Plan {
   }
 
   reconcile(run.requests, @default_place, @precedence, facts)
+}
+
+// Giving each place one spelling leaves every request one that its rule calls for, and changes
+// nothing if there are no slots.
+proof fn spells_as_written(filer: Filer, item: Item) {
+  spec rules = filer.written.rules
+  spec asked = asked_by(rules, item).requests
+  spec requests = in_one_spelling(asked, filer.plain_places)
+
+  claim every request in requests {
+    any rule in rules {
+      rule.name == request.rule and calls_for(rule.then, item, request.action)
+    }
+  }
+
+  claim if filer.used_fields.slots.is_empty() { requests == asked }
+
+  changes_only_spellings(asked, filer.plain_places)
+  prove every at, request in asked {
+    every rule in rules {
+      if mentions(rule.then, request.action) { requests[at] == request }
+    }
+  }
+
+  prove every at, request in asked {
+    every rule in rules {
+      if fills(rule.then, item, request.action) { fills(rule.then, item, requests[at].action) }
+    }
+  }
 }

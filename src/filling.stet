@@ -3,18 +3,50 @@
 import time { Date }
 import unicode
 import ./conditions { Facts }
-import ./places { as_folder_name }
+import ./meaning { after_pieces, slot_filling }
+import ./places { as_folder_name, levels_of, same_text_keeps_levels, stays_in_last_level }
 import ./rules { Cause }
-import ./templates { Part, Piece, Slot }
+import ./templates { Part, Piece, Slot, SlotText }
 
 internal type Target = label | place
 
 internal fn fill(template: [Piece], target: Target, facts: Facts) -> Text fails Cause {
+  claim if reads_only(template, facts.kept_fields.slots) {
+    expected = after_pieces(template, 0, target, facts.seen.item, "")
+    if succeeds { expected == :text(result) } and if fails cause { expected == :unfilled(cause) }
+  }
+
+  // The harm: a stranger's value adds, removes or climbs a level of folders.
+  claim if succeeds and target is :place {
+    levels_of(result) == levels_of(with_x_in_slots(template))
+  }
+
   var text = ""
-  for piece in template {
+  for at, piece in template {
+    invariant if reads_only(template, facts.kept_fields.slots) {
+      after_pieces(template, at, target, facts.seen.item, text)
+        == after_pieces(template, 0, target, facts.seen.item, "")
+    }
+
+    invariant if target is :place {
+      levels_of(text) == levels_of(with_x_in_slots(template[..at]))
+    }
+
+    spec sample = with_x_in_slots(template[..at])
     match piece {
-      :literal(literal) => text.add(literal)
-      :slot(slot) if target is :place => text.add(as_folder_name(slot_text(slot, facts)))
+      :literal(literal) => {
+        if target is :place {
+          proof same_text_keeps_levels(text, sample, literal)
+        }
+
+        text.add(literal)
+      }
+      :slot(slot) if target is :place => {
+        name = as_folder_name(slot_text(slot, facts))
+        proof stays_in_last_level(text, name)
+        proof stays_in_last_level(sample, "x")
+        text.add(name)
+      }
       :slot(slot) => text.add(slot_text(slot, facts))
     }
   }
@@ -22,7 +54,12 @@ internal fn fill(template: [Piece], target: Target, facts: Facts) -> Text fails 
   text
 }
 
-fn slot_text(slot: Slot, facts: Facts) -> Text fails Cause {
+fn slot_text(slot: Slot, facts: Facts) -> SlotText fails Cause {
+  claim if facts.kept_fields.slots.has(slot.field) {
+    expected = slot_filling(slot, facts.seen.item)
+    if succeeds { expected == :text(result) } and if fails cause { expected == :unfilled(cause) }
+  }
+
   value = facts.slot_values.get(slot.field) else {
     return slot.fallback else fail :missing_value(slot.field)
   }
@@ -32,7 +69,7 @@ fn slot_text(slot: Slot, facts: Facts) -> Text fails Cause {
 }
 
 // Returns none if the value lacks the part, or has it empty.
-internal fn part_of(value: Str, part: Part) -> Text? {
+internal fn part_of(value: Str, part: Part) -> SlotText? {
   text = match part {
     :year => (try date_of(value)).year.zero_pad(4)
     :month => (try date_of(value)).month.zero_pad(2)
@@ -56,4 +93,17 @@ fn domain_of(value: Str) -> Str? {
   (_, after) = value.cut_last('@')
   (domain, _) = unicode.split_prefix_where(try after, c => c != '>' and not c.is_space())
   domain
+}
+
+// The claims are written in terms of these definitions.
+
+internal spec fn reads_only(template: [Piece], fields: Set<Text>) -> Bool {
+  every piece in template {
+    if piece is :slot(slot) { fields.has(slot.field) }
+  }
+}
+
+// The place that a harmless item would get.
+spec fn with_x_in_slots(template: [Piece]) -> [u8] {
+  template.flat_map(piece => if piece is :literal(text) { text.bytes } else { "x".bytes })
 }

@@ -8,7 +8,8 @@ import ./letters { matches, splits_letter }
 import ./places { as_folder_name }
 import ./precedence { Action, Request }
 import ./rules { Branch, Cause, Failure, Rule, Step }
-import ./templates { Part, Piece, Slot, cleaned, parse_template }
+import ./spellings { is_same_action }
+import ./templates { Part, Piece, Slot, SlotText, cleaned, parse_template }
 
 // What the rules ask for, in order, up to the failure if there is one.
 internal spec data Asked { requests: List<Request>, failure: Failure? = none }
@@ -21,7 +22,7 @@ internal spec fn asked_by(rules: [Rule], item: Item) -> Asked {
 internal spec fn after_rules(rules: [Rule], at: Int, seen: Seen, earlier: [Request]) -> Asked {
   claim every request in result.requests {
     earlier.has(request) or any rule in rules {
-      rule.name == request.rule and mentions(rule.then, request.action)
+      rule.name == request.rule and calls_for(rule.then, seen.item, request.action)
     }
   }
 
@@ -54,14 +55,22 @@ internal spec fn after_rule(rule: Rule, before: Progress) -> Progress {
 }
 
 internal spec fn after_steps(steps: [Step], at: Int, before: Progress) -> Progress {
-  claim every action in result.actions { before.actions.has(action) or mentions(steps, action) }
+  claim result.seen.item == before.seen.item
+  claim every action in result.actions {
+    before.actions.has(action) or calls_for(steps, before.seen.item, action)
+  }
 
   if not 0 <= at < steps.size or before.state is not :running { return before }
   after_steps(steps, at + 1, after_step(steps[at], before))
 }
 
 internal spec fn after_step(step: Step, before: Progress) -> Progress {
-  claim every action in result.actions { before.actions.has(action) or step_mentions(step, action) }
+  claim result.seen.item == before.seen.item
+  claim every action in result.actions {
+    before.actions.has(action)
+      or step_mentions(step, action)
+      or step_fills(step, before.seen.item, action)
+  }
 
   match step {
     :label(label) => before.labeling(label)
@@ -87,8 +96,10 @@ internal spec fn after_step(step: Step, before: Progress) -> Progress {
 }
 
 internal spec fn after_first_match(branches: [Branch], at: Int, before: Progress) -> Progress {
+  claim result.seen.item == before.seen.item
   claim every action in result.actions {
-    before.actions.has(action) or any branch in branches { mentions(branch.then, action) }
+    before.actions.has(action)
+      or any branch in branches { calls_for(branch.then, before.seen.item, action) }
   }
 
   if not 0 <= at < branches.size { return before }
@@ -107,7 +118,11 @@ spec fn Progress.labeling(self, label: Text) -> Progress {
   Progress { ..@asking(:label(label)), seen: @seen.with_label(label) }
 }
 
-// Whether the steps have this action anywhere, whether or not it would run.
+internal spec fn calls_for(steps: [Step], item: Item, action: Action) -> Bool {
+  mentions(steps, action) or fills(steps, item, action)
+}
+
+// Whether the steps have this action as a plain step anywhere, whether or not it would run.
 internal spec fn mentions(steps: [Step], action: Action) -> Bool {
   any step in steps { step_mentions(step, action) }
 }
@@ -123,8 +138,26 @@ internal spec fn step_mentions(step: Step, action: Action) -> Bool {
   }
 }
 
+// Whether the steps have a template anywhere that gives this action for the item, in some spelling.
+internal spec fn fills(steps: [Step], item: Item, action: Action) -> Bool {
+  any step in steps { step_fills(step, item, action) }
+}
+
+internal spec fn step_fills(step: Step, item: Item, action: Action) -> Bool {
+  match step {
+    :label_filled(template) =>
+      filling_of(template, :label, item) is :text(label) and action == :label(label)
+    :move_to_filled(template) =>
+      filling_of(template, :place, item) is :text(place) and is_same_action(action, :move_to(place))
+    :copy_to_filled(template) =>
+      filling_of(template, :place, item) is :text(place) and is_same_action(action, :copy_to(place))
+    :first_match(branches) => any branch in branches { fills(branch.then, item, action) }
+    :label(_) | :move_to(_) | :copy_to(_) | :discard | :stop | :abort(_) => false
+  }
+}
+
 // What a template or a slot comes to for an item.
-internal spec type Filling = text(Text) | unfilled(Cause)
+internal type Filling = text(Text) | unfilled(Cause)
 
 spec fn filling_of(template: Text, target: Target, item: Item) -> Filling {
   after_pieces(pieces_of(template), 0, target, item, "")
@@ -138,6 +171,8 @@ internal spec fn after_pieces(
   item: Item,
   earlier: Text,
 ) -> Filling {
+  require earlier.size <= Size.max_items()
+
   if not 0 <= at < pieces.size { return :text(earlier) }
   match piece_filling(pieces[at], target, item) {
     :text(text) => after_pieces(pieces, at + 1, target, item, joined(earlier, text))
@@ -172,7 +207,9 @@ internal spec fn slot_filling(slot: Slot, item: Item) -> Filling {
 }
 
 // The first value under this key that isn't empty once it's cleaned, in the first `count` fields.
-internal spec fn first_value(item: Item, key: Text, count: Int) -> Text? {
+internal spec fn first_value(item: Item, key: Text, count: Int) -> SlotText? {
+  claim if result is some(value) { value.size <= Size.max_items() }
+
   if not 0 < count <= item.fields.size { return none }
   if first_value(item, key, count - 1) is some(value) { return value }
   last = item.fields[count - 1]
@@ -280,11 +317,11 @@ internal spec fn pieces_of(template: Text) -> List<Piece> {
   if parse_template(template) returns pieces { pieces } else { [] }
 }
 
-spec fn clean_text(value: Text) -> Text? {
+spec fn clean_text(value: Text) -> SlotText? {
   if cleaned(value) returns _ { cleaned(value) } else { none }
 }
 
-spec fn part_in(value: Text, part: Part) -> Text? {
+spec fn part_in(value: Text, part: Part) -> SlotText? {
   if part_of(value, part) returns _ { part_of(value, part) } else { none }
 }
 
@@ -293,5 +330,13 @@ spec fn folder_name(text: Text) -> Text {
 }
 
 spec fn joined(a: Text, b: Text) -> Text {
-  if a.size + b.size <= 1 << 48 { a + b } else { a }
+  if a.size + b.size <= Size.max_items() { a + b } else { a }
+}
+
+internal proof fn fills_any_spelling(steps: [Step], item: Item, a: Action, b: Action) {
+  about fills(steps, item, a), is_same_action(b, a)
+
+  require fills(steps, item, a), is_same_action(b, a)
+
+  claim fills(steps, item, b)
 }

@@ -23,9 +23,16 @@ internal fn place_key(place: Str) -> Text {
 
 // Makes a stranger's text safe as the name of one folder, or as a part of one.
 internal fn as_folder_name(text: Str) -> Text {
+  claim if text.size > 0 { is_one_name(result) }
+
   is_only_dots = text.chars.all(c => c == '.')
   var name = ""
   for c in text.chars {
+    invariant every byte in name.bytes { byte is not '/' | '\\' }
+    invariant (any byte in name.bytes { byte != '.' })
+      or (_rest.size > 0 and (is_only_dots or not _rest.chars.all(next => next == '.')))
+      or text.size == 0
+
     is_unsafe = is_only_dots or c is '/' | '\\' | '\u{0}'..='\u{1f}' | '\u{7f}'..='\u{9f}'
     name.push_char(if is_unsafe { '_' } else { c })
   }
@@ -35,4 +42,56 @@ internal fn as_folder_name(text: Str) -> Text {
 
 internal fn is_invisible(c: Char) -> Bool {
   c is '\u{ad}' | '\u{200b}'..='\u{200f}' | '\u{2060}' | '\u{feff}'
+}
+
+// These definitions say what a place's levels are, for the claims.
+
+// A level that's empty, "." or ".." has 0, 1 or 2 dots. One with anything else in it is a name.
+internal spec type Level = dots(Int) | name
+
+internal spec fn levels_of(place: [u8]) -> [Level] {
+  claim result.size > 0
+
+  last = place.last() else return [:dots(0)]
+  before = levels_of(place[..place.size - 1])
+  if last is '/' | '\\' { return before + [:dots(0)] }
+  level: Level = if last == '.' and before[before.size - 1] is :dots(n) {
+    :dots(n + 1)
+  } else {
+    :name
+  }
+
+  before[..before.size - 1] + [level]
+}
+
+internal spec fn is_one_name(text: [u8]) -> Bool {
+  (every byte in text { byte is not '/' | '\\' }) and any byte in text { byte != '.' }
+}
+
+internal proof fn same_text_keeps_levels(a: [u8], b: [u8], text: [u8]) {
+  require levels_of(a) == levels_of(b)
+
+  claim levels_of(a + text) == levels_of(b + text)
+
+  if text.size > 0 {
+    same_text_keeps_levels(a, b, text[..text.size - 1])
+    prove (a + text)[..a.size + text.size - 1] == a + text[..text.size - 1]
+    prove (b + text)[..b.size + text.size - 1] == b + text[..text.size - 1]
+  }
+}
+
+// Text with no slash changes only the last level, and any of it but a dot makes that level a name.
+internal proof fn stays_in_last_level(place: [u8], text: [u8]) {
+  require every byte in text { byte is not '/' | '\\' }
+
+  spec before = levels_of(place)
+  spec after = levels_of(place + text)
+
+  claim after.size == before.size and after[..after.size - 1] == before[..before.size - 1]
+  claim if any byte in text { byte != '.' } { after == before[..before.size - 1] + [:name] }
+
+  if text.size > 0 {
+    stays_in_last_level(place, text[..text.size - 1])
+    prove (place + text)[..place.size + text.size - 1] == place + text[..text.size - 1]
+  }
 }

@@ -1,9 +1,10 @@
 // Rules, and running them over an item to collect what they ask for.
 
-import ./conditions { Condition, Facts, NotANumber, UsedFields }
-import ./filling { fill }
+import ./conditions { Condition, Facts, Item, NotANumber, UsedFields }
+import ./filling { fill, reads_only }
 import ./meaning {
-  Progress, State, after_first_match, after_rule, after_rules, after_steps, pieces_of, requests_of,
+  Progress, State, after_first_match, after_rule, after_rules, after_steps, fills, pieces_of,
+  requests_of,
 }
 import ./precedence { Action, Request }
 import ./templates { Piece, Template, parse_template }
@@ -68,9 +69,13 @@ internal fn prepared_rules(rules: [Rule], edit used: UsedFields) -> List<Prepare
   claim rules_stand_for(result, rules, used)
 
   var prepared = List<PreparedRule>()
-  for rule in rules {
+  for at, rule in rules {
+    invariant rules_stand_for(prepared, rules[..at], used)
+
+    spec before = used
     when = rule.when.prepared(edit used.tested)
     then = prepared_steps(rule.then, edit used)
+    prove includes(used, before)
     prepared.push(PreparedRule { name: rule.name, when, then, priority: rule.priority })
   }
 
@@ -103,15 +108,22 @@ fn prepared_branches(branches: [Branch], edit used: UsedFields) -> List<Prepared
   claim branches_stand_for(result, branches, used) and includes(used, old used)
 
   var prepared = List<PreparedBranch>()
-  for branch in branches {
+  for at, branch in branches {
+    invariant branches_stand_for(prepared, branches[..at], used) and includes(used, old used)
+
+    spec before = used
     when = branch.when.prepared(edit used.tested)
-    prepared.push(PreparedBranch { when, then: prepared_steps(branch.then, edit used) })
+    then = prepared_steps(branch.then, edit used)
+    prove includes(used, before)
+    prepared.push(PreparedBranch { when, then })
   }
 
   prepared
 }
 
 fn prepared_template(text: Text, edit used: UsedFields) -> Template {
+  claim is_read_from(result, text, used) and includes(used, old used)
+
   template = parse_template(text) catch _ { panic("templates are validated first") }
   for piece in template {
     if piece is :slot(slot) { used.slots.add(slot.field) }
@@ -318,9 +330,9 @@ spec fn branches_stand_for(
 }
 
 spec fn is_read_from(template: [Piece], written: Text, fields: UsedFields) -> Bool {
-  template == pieces_of(written) and every piece in template {
-    if piece is :slot(slot) { fields.slots.has(slot.field) }
-  }
+  template == pieces_of(written)
+    and not fields.slots.is_empty()
+    and reads_only(template, fields.slots)
 }
 
 spec fn includes(more: UsedFields, few: UsedFields) -> Bool {
@@ -357,4 +369,18 @@ proof fn branches_allow_more_fields(
   require branches_stand_for(branches, written, few), includes(more, few)
 
   claim branches_stand_for(branches, written, more)
+}
+
+internal proof fn no_slots_fill_nothing(
+  steps: [PreparedStep],
+  written: [Step],
+  fields: UsedFields,
+  item: Item,
+  action: Action,
+) {
+  about steps_stand_for(steps, written, fields), fills(written, item, action)
+
+  require steps_stand_for(steps, written, fields), fields.slots.is_empty()
+
+  claim not fills(written, item, action)
 }

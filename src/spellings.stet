@@ -2,14 +2,25 @@
 
 import ./places { place_key }
 import ./precedence { Action, Request }
+import ./validation { are_two_spellings, has_spelling, is_keyed, key_of_place }
 
 // How each place was first spelled, by its `place_key`.
 internal type Spellings = Map<Text, Text>
 
 // A place takes the spelling that it has in `plain`, or else that of its first request.
 internal fn respelled(requests: [Request], plain: Spellings) -> List<Request> {
+  claim result == in_one_spelling(requests, plain)
+
   var filled = Spellings(), settled = List<Request>()
-  for request in requests {
+  for at, request in requests {
+    invariant every key: Text {
+      plain.has(key) or filled.get(key) == first_spelling(requests, at, key)
+    }
+
+    invariant settled.size == at
+      and every i, done in settled { done == with_one_spelling(requests[i], requests, plain) }
+
+    proof first_spelling_lasts(requests, at + 1, requests.size)
     action: Action = match request.action {
       :move_to(place) => :move_to(settle(place, plain, edit filled))
       :copy_to(place) => :copy_to(settle(place, plain, edit filled))
@@ -26,4 +37,98 @@ fn settle(place: Text, plain: Spellings, edit filled: Spellings) -> Text {
   key = place_key(place)
   if plain.get(key) is some(spelling) { return spelling }
   filled.get_or_insert(key, place)
+}
+
+// What one spelling means, for the claims. It's kept apart from the code that it checks.
+
+internal spec fn in_one_spelling(requests: [Request], plain: Spellings) -> [Request] {
+  opaque
+  requests.map(request => with_one_spelling(request, requests, plain))
+}
+
+spec fn with_one_spelling(request: Request, requests: [Request], plain: Spellings) -> Request {
+  match request.action {
+    :move_to(place) => Request { ..request, action: :move_to(spelling_of(place, requests, plain)) }
+    :copy_to(place) => Request { ..request, action: :copy_to(spelling_of(place, requests, plain)) }
+    :label(_) | :discard => request
+  }
+}
+
+spec fn spelling_of(place: Text, requests: [Request], plain: Spellings) -> Text {
+  key = key_of_place(place)
+  plain.get(key) else first_spelling(requests, requests.size, key) else place
+}
+
+// The first place with this key, among the first `count` requests.
+spec fn first_spelling(requests: [Request], count: Int, key: Text) -> Text? {
+  claim if result is some(place) {
+    place.size <= Size.max_items() and key_of_place(place) == key
+  }
+
+  if not 0 < count <= requests.size { return none }
+  if first_spelling(requests, count - 1, key) is some(place) { return place }
+  :move_to(last) | :copy_to(last) = requests[count - 1].action else return none
+  if key_of_place(last) == key { last } else { none }
+}
+
+// The two differ in no more than how a place is spelled.
+internal spec fn is_same_action(a: Action, b: Action) -> Bool {
+  match (a, b) {
+    (:move_to(x), :move_to(y)) | (:copy_to(x), :copy_to(y)) => key_of_place(x) == key_of_place(y)
+    else => a == b
+  }
+}
+
+proof fn first_spelling_lasts(requests: [Request], few: Int, more: Int) {
+  require 0 < few <= more <= requests.size
+
+  claim if requests[few - 1].action is :move_to(place) | :copy_to(place) {
+    first_spelling(requests, few, key_of_place(place)) is not none
+      and first_spelling(requests, more, key_of_place(place))
+        == first_spelling(requests, few, key_of_place(place))
+  }
+
+  if few < more { first_spelling_lasts(requests, few, more - 1) }
+}
+
+// Requests keep their rules and their meaning, and one with a plain place doesn't change at all.
+internal proof fn changes_only_spellings(requests: [Request], plain: Spellings) {
+  require is_keyed(plain)
+
+  spec settled = in_one_spelling(requests, plain)
+
+  claim settled.size == requests.size and every at, request in requests {
+    settled[at].rule == request.rule
+      and is_same_action(settled[at].action, request.action)
+      and if is_plain(request.action, plain) { settled[at] == request }
+  }
+}
+
+internal spec fn is_plain(action: Action, plain: Spellings) -> Bool {
+  if action is :move_to(place) | :copy_to(place) { has_spelling(plain, place) }
+}
+
+internal proof fn leaves_one_spelling(requests: [Request], plain: Spellings) {
+  require is_keyed(plain)
+
+  claim has_one_spelling(in_one_spelling(requests, plain), plain)
+
+  prove every at in 0..requests.size {
+    if requests[at].action is :move_to(place) | :copy_to(place) {
+      first_spelling(requests, requests.size, key_of_place(place)) is not none
+    }
+  } by {
+    first_spelling_lasts(requests, at + 1, requests.size)
+  }
+}
+
+// No request has another spelling of a plain place, or of another request's.
+internal spec fn has_one_spelling(requests: [Request], plain: Spellings) -> Bool {
+  every request in requests {
+    if request.action is :move_to(a) | :copy_to(a) {
+      (if plain.get(key_of_place(a)) is some(b) { a == b }) and every other in requests {
+        if other.action is :move_to(b) | :copy_to(b) { not are_two_spellings(a, b) }
+      }
+    }
+  }
 }

@@ -8,7 +8,10 @@ internal type Template = List<Piece>
 internal type Piece = literal(Text) | slot(Slot)
 
 // `field` is the `unicode.name_key` of the field's name, and `fallback` has been cleaned.
-internal data Slot { field: Text, part: Part? = none, fallback: Text? = none }
+internal data Slot { field: Text, part: Part? = none, fallback: SlotText? = none }
+
+// An empty slot could remove a level from a place.
+internal type SlotText = Text where it.size > 0
 
 internal type Part = year | month | domain | lower
 
@@ -38,6 +41,10 @@ TemplateSlip is Shown {
 const braces = ascii_set("\{}")
 
 internal fn parse_template(text: Str) -> Template fails TemplateSlip {
+  claim if succeeds {
+    any piece in result { piece is :slot(_) }
+  }
+
   var pieces = Template(), rest = text
   while not rest.is_empty() {
     decreases rest.size
@@ -80,7 +87,7 @@ fn parse_slot(inside: Str) -> Slot fails TemplateSlip {
 }
 
 // Returns a value or a fallback as a slot takes it, or none if nothing is left of it.
-internal fn cleaned(value: Str) -> Text? {
+internal fn cleaned(value: Str) -> SlotText? {
   // Invisible characters go first, since one could hide whitespace at an end, or part a letter from
   // its accent.
   var visible = ""

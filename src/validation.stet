@@ -67,6 +67,7 @@ internal fn validate(default_place: Str, rules: [Rule]) -> Spellings fails Inval
   }
 
   claim succeeds == are_valid(default_place, rules)
+  claim if succeeds { lists_places(result, default_place, rules) }
 
   var spellings = Spellings(), names = Set<Text>()
   if is_blank_place(default_place) { fail :blank_default_place }
@@ -346,11 +347,11 @@ internal spec fn are_two_spellings(a: Text, b: Text) -> Bool {
 }
 
 // A proof allows that building the key may run out of memory. This has a value even then.
-spec fn key_of_place(place: Text) -> Text {
+internal spec fn key_of_place(place: Text) -> Text {
   if place_key(place) returns _ { place_key(place) } else { place }
 }
 
-spec fn is_place(default_place: Text, rules: [Rule], place: Text) -> Bool {
+internal spec fn is_place(default_place: Text, rules: [Rule], place: Text) -> Bool {
   place == default_place or any rule in rules { names_place(rule.then, place) }
 }
 
@@ -362,10 +363,17 @@ spec fn branches_name_place(branches: [Branch], place: Text) -> Bool {
   any branch in branches { names_place(branch.then, place) }
 }
 
-spec fn is_keyed(spellings: Spellings) -> Bool {
+internal spec fn is_keyed(spellings: Spellings) -> Bool {
   every key, place in spellings { key == key_of_place(place) }
 }
 
-spec fn has_spelling(spellings: Spellings, place: Text) -> Bool {
+internal spec fn has_spelling(spellings: Spellings, place: Text) -> Bool {
   spellings.get(key_of_place(place)) == place
+}
+
+// The Map has the default place and the places of plain steps, each under its key, and no others.
+internal spec fn lists_places(spellings: Spellings, default_place: Text, rules: [Rule]) -> Bool {
+  is_keyed(spellings) and every place: Text {
+    has_spelling(spellings, place) == is_place(default_place, rules, place)
+  }
 }
