@@ -2,17 +2,14 @@
 
 import json { Json }
 import ./conditions { Facts, Item, UsedFields }
-import ./meaning { Seen, asked_by, calls_for, fills, fills_any_spelling, mentions }
+import ./meaning { Seen, asked_by, calls_for, mentions }
 import ./plan { Plan, keep_after_failure, reconcile }
-import ./precedence { Precedence, Request }
-import ./rules {
-  PreparedRule, Rule, no_slots_fill_nothing, prepared_rules, rules_stand_for, run_rules,
-}
+import ./precedence { Precedence }
+import ./rules { PreparedRule, Rule, prepared_rules, rules_stand_for, run_rules }
 import ./spellings {
-  Spellings, changes_only_spellings, has_one_spelling, in_one_spelling, is_plain,
-  leaves_one_spelling, respelled,
+  Spellings, changes_only_spellings, in_one_spelling, leaves_one_spelling, respelled,
 }
-import ./validation { InvalidRules, are_two_spellings, are_valid, is_place, lists_places, validate }
+import ./validation { InvalidRules, are_two_spellings, are_valid, lists_places, validate }
 
 pub data RuleSet { default_place: Text, rules: List<Rule>, precedence: Precedence = Precedence {} }
 
@@ -155,12 +152,6 @@ proof fn spells_as_written(filer: Filer, item: Item) {
   prove every at, request in asked {
     every rule in rules {
       if mentions(rule.then, request.action) { requests[at] == request }
-    }
-  }
-
-  prove every at, request in asked {
-    every rule in rules {
-      if fills(rule.then, item, request.action) { fills(rule.then, item, requests[at].action) }
     }
   }
 }

@@ -44,7 +44,6 @@ internal fn fill(template: [Piece], target: Target, facts: Facts) -> Text fails 
       :slot(slot) if target is :place => {
         name = as_folder_name(slot_text(slot, facts))
         proof stays_in_last_level(text, name)
-        proof stays_in_last_level(sample, "x")
         text.add(name)
       }
       :slot(slot) => text.add(slot_text(slot, facts))

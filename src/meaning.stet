@@ -11,7 +11,8 @@ import ./rules { Branch, Cause, Failure, Rule, Step }
 import ./spellings { is_same_action }
 import ./templates { Part, Piece, Slot, SlotText, cleaned, parse_template }
 
-// What the rules ask for, in order, up to the failure if there is one.
+// What the rules ask for, in order, up to the failure if there is one. A filled place is spelled as
+// it was filled, and `in_one_spelling` says what becomes of that.
 internal spec data Asked { requests: List<Request>, failure: Failure? = none }
 
 internal spec fn asked_by(rules: [Rule], item: Item) -> Asked {
@@ -333,7 +334,7 @@ spec fn joined(a: Text, b: Text) -> Text {
   if a.size + b.size <= Size.max_items() { a + b } else { a }
 }
 
-internal proof fn fills_any_spelling(steps: [Step], item: Item, a: Action, b: Action) {
+proof fn fills_any_spelling(steps: [Step], item: Item, a: Action, b: Action) {
   about fills(steps, item, a), is_same_action(b, a)
 
   require fills(steps, item, a), is_same_action(b, a)

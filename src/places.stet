@@ -73,11 +73,7 @@ internal proof fn same_text_keeps_levels(a: [u8], b: [u8], text: [u8]) {
 
   claim levels_of(a + text) == levels_of(b + text)
 
-  if text.size > 0 {
-    same_text_keeps_levels(a, b, text[..text.size - 1])
-    prove (a + text)[..a.size + text.size - 1] == a + text[..text.size - 1]
-    prove (b + text)[..b.size + text.size - 1] == b + text[..text.size - 1]
-  }
+  if text.size > 0 { same_text_keeps_levels(a, b, text[..text.size - 1]) }
 }
 
 // Text with no slash changes only the last level, and any of it but a dot makes that level a name.
@@ -90,8 +86,5 @@ internal proof fn stays_in_last_level(place: [u8], text: [u8]) {
   claim after.size == before.size and after[..after.size - 1] == before[..before.size - 1]
   claim if any byte in text { byte != '.' } { after == before[..before.size - 1] + [:name] }
 
-  if text.size > 0 {
-    stays_in_last_level(place, text[..text.size - 1])
-    prove (place + text)[..place.size + text.size - 1] == place + text[..text.size - 1]
-  }
+  if text.size > 0 { stays_in_last_level(place, text[..text.size - 1]) }
 }

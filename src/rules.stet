@@ -69,9 +69,7 @@ internal fn prepared_rules(rules: [Rule], edit used: UsedFields) -> List<Prepare
   claim rules_stand_for(result, rules, used)
 
   var prepared = List<PreparedRule>()
-  for at, rule in rules {
-    invariant rules_stand_for(prepared, rules[..at], used)
-
+  for rule in rules {
     spec before = used
     when = rule.when.prepared(edit used.tested)
     then = prepared_steps(rule.then, edit used)
@@ -108,9 +106,7 @@ fn prepared_branches(branches: [Branch], edit used: UsedFields) -> List<Prepared
   claim branches_stand_for(result, branches, used) and includes(used, old used)
 
   var prepared = List<PreparedBranch>()
-  for at, branch in branches {
-    invariant branches_stand_for(prepared, branches[..at], used) and includes(used, old used)
-
+  for branch in branches {
     spec before = used
     when = branch.when.prepared(edit used.tested)
     then = prepared_steps(branch.then, edit used)
@@ -371,7 +367,8 @@ proof fn branches_allow_more_fields(
   claim branches_stand_for(branches, written, more)
 }
 
-internal proof fn no_slots_fill_nothing(
+// So a rule set with no slots asks only for plain places.
+proof fn no_slots_fill_nothing(
   steps: [PreparedStep],
   written: [Step],
   fields: UsedFields,

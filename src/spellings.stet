@@ -104,7 +104,7 @@ internal proof fn changes_only_spellings(requests: [Request], plain: Spellings) 
   }
 }
 
-internal spec fn is_plain(action: Action, plain: Spellings) -> Bool {
+spec fn is_plain(action: Action, plain: Spellings) -> Bool {
   if action is :move_to(place) | :copy_to(place) { has_spelling(plain, place) }
 }
 
@@ -123,7 +123,7 @@ internal proof fn leaves_one_spelling(requests: [Request], plain: Spellings) {
 }
 
 // No request has another spelling of a plain place, or of another request's.
-internal spec fn has_one_spelling(requests: [Request], plain: Spellings) -> Bool {
+spec fn has_one_spelling(requests: [Request], plain: Spellings) -> Bool {
   every request in requests {
     if request.action is :move_to(a) | :copy_to(a) {
       (if plain.get(key_of_place(a)) is some(b) { a == b }) and every other in requests {

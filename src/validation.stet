@@ -351,7 +351,7 @@ internal spec fn key_of_place(place: Text) -> Text {
   if place_key(place) returns _ { place_key(place) } else { place }
 }
 
-internal spec fn is_place(default_place: Text, rules: [Rule], place: Text) -> Bool {
+spec fn is_place(default_place: Text, rules: [Rule], place: Text) -> Bool {
   place == default_place or any rule in rules { names_place(rule.then, place) }
 }
 
