@@ -65,6 +65,7 @@ Rules run in order. Each has a name of its own, a condition (`when`), steps (`th
 | `:label(label)` | Adds a label to the item and its copies |
 | `:move_to(place)`, `:discard` | Says where the item itself goes. At most one of these survives |
 | `:copy_to(place)` | Delivers a copy, even if the item is moved or discarded |
+| `:label_filled(template)`, `:move_to_filled(template)`, `:copy_to_filled(template)` | Fills in a [template](#templates) from the item, and then labels, moves or copies as above |
 | `:first_match([Branch { when, then }, …])` | Runs the first branch that holds. End with `:always` for an "else" |
 | `:stop` | Skips the rest of this rule, and all later rules |
 | `:abort(reason)` | Fails the rule, so that the item is simply kept |
@@ -76,9 +77,10 @@ discard, and the earlier move wins. To protect an item, move it to the default p
 has the highest priority and comes before any stop.
 
 **`Filer.new` refuses** a blank or repeated rule name, a blank place, label or field name, a place
-that's spelled two ways, a NaN limit, an empty `:all_of` or `:none_of`, and empty text in
-`:contains`, `:starts_with` or `:ends_with`. In a rule that has a discard anywhere in its steps, it
-also refuses these, at any depth of the rule's condition or of its branches' conditions:
+that's spelled two ways, a NaN limit, an empty `:all_of` or `:none_of`, empty text in `:contains`,
+`:starts_with` or `:ends_with`, and a [template](#templates) with a slip. In a rule that has a
+discard anywhere in its steps, it also refuses these, at any depth of the rule's condition or of its
+branches' conditions:
 - a `:none_of` with no `:always`, `:has_label` or `:field` inside it, such as the empty allow list
   `:none_of([:any_of([])])`
 - a pattern that's one or more stars and nothing else, such as an empty search box's `**`
@@ -106,6 +108,77 @@ members:
 Both fail on rules that nest more than 256 levels deep, where each condition, step and branch is a
 level.
 
+## Templates
+One rule can file by client and year. In Stet, backticks keep a template's braces as they are:
+```stet
+import local/filing { Filer, Item, Rule, RuleSet }
+
+fn main() {
+  rule = Rule {
+    name: "file",
+    when: :always,
+    then: [
+      :label_filled(`from:{from|domain?unknown}`),
+      :move_to_filled(`Clients/{client}/{date|year?Undated}`),
+      :copy_to_filled(`Backup/{client|lower}`),
+    ],
+  }
+
+  filer = Filer.new(RuleSet { default_place: "Inbox", rules: [rule] })
+  plan = filer.plan(Item {
+    id: "u1",
+    fields: [("Client", "Nord A/S"), ("Date", "2026-12-31"), ("From", "Ann <ann@Nord.Example>")],
+  })
+
+  for decision in plan.decisions { Console.print("{decision}") }
+  if filer.plan(Item { id: "u2" }).failure is some(failure) { Console.print("{failure}") }
+}
+```
+```text
+label from:nord.example (rule "file"): planned
+move to Clients/Nord A_S/2026 (rule "file"): planned
+copy to Backup/nord a_s (rule "file"): planned
+rule "file" failed: the field "client" is missing a value
+```
+The steps are saved under the same names, as in `{"move_to_filled": "Clients/{client}"}`. Braces in
+`:label`, `:move_to` and `:copy_to` are plain text.
+
+**A slot** is `{field}` or `{field|part}`, and may end with a fallback, as in `{date|year?Undated}`.
+It closes at the first `}`, and the fallback is everything after its first `?`. Field names are
+compared as in conditions. Outside a slot, `{{` and `}}` are real braces.
+
+A value loses the invisible characters listed above, and then the whitespace at its ends. It keeps
+its case, and its accents are composed (NFC). A repeated field gives its first value that then isn't
+empty. A value is never read as a template.
+
+| Part | What it gives |
+|-|-|
+| `year`, `month` | Four and two digits, from a value that starts with a real date as YYYY-MM-DD, with no digit next. Any time or zone after it is ignored. No other dates are read, such as "31/12/2026" or mail's "Thu, 31 Dec 2026" |
+| `domain` | What follows the last "@", up to any whitespace or ">", in lower case |
+| `lower` | The whole value in lower case, by Unicode's default rules |
+
+If there's no value, or it lacks the part or has it empty, the fallback is used. That's cleaned like
+a value, but no part is taken from it. With no fallback the rule fails, and the item is simply kept.
+The cause is `:missing_value` or `:missing_part`, with the field of the first such slot.
+
+**In a place,** each `/`, `\` and control character in a slot's text becomes "_", and if that text is
+only dots, each dot does. That goes for fallbacks too, and not for labels. Nothing else is replaced
+or shortened, so your storage may still refuse a name. Start a template with a folder of your own,
+since `{client}` alone lets a stranger name any top folder.
+
+A filled place that's another spelling of the default place, or of a place in any plain move or copy
+of the rule set, takes that spelling. Otherwise it takes the spelling of the first filled place in
+this item's plan that it's a spelling of.
+
+**One item never changes another's plan,** so a preview can list both "Clients/ACME" and
+"Clients/Acme". The cure is `{client|lower}`, though "Straße" and "STRASSE" still differ in lower
+case.
+
+**`Filer.new` refuses** a template with no slot, an unclosed slot, a `{` inside a slot, a lone `}`, a
+blank field name, an unknown part, or a fallback that's empty once cleaned. The mistake is
+`:bad_template`, with the template and its `TemplateSlip`. Templates aren't checked against other
+places for two spellings.
+
 ## Plans and previews
 | In a `Plan` | What it is |
 |-|-|
@@ -124,18 +197,26 @@ src/meaning.stet says what rules mean, as you wrote them, and the proofs compare
 For every rule set and item:
 
 - `Filer.new` accepts a rule set exactly when it has none of the slips listed above, at any depth.
+  Finding the slips within one template is only tested.
 - Rules run in your order, with your names, priorities and steps. A condition looks at the item's
   own fields and labels and at the labels added before it, only the first branch that holds runs,
   and nothing runs after a stop or a failure. Planning always ends.
 - A plan has one decision for each action that's reached, in order, under its rule's name. That
-  action is written in that rule.
+  action is written in that rule, or is what one of its templates gives for the item, perhaps in
+  another spelling of the place.
+- A slot gives its field's first value that isn't empty once cleaned, or that value's part, or else
+  its fallback. A filled place takes its spelling as described above.
+- A place is filled in with just the levels that it would have with "x" in each slot, between `/` or
+  `\`, and the same ones among them are empty or only dots. That a slot's text is never just
+  whitespace or invisible characters is only tested.
 - An item stays in the default place unless a planned action moves or discards it. Each copy and
   label comes from a planned action too, and each planned action shows in the plan's result.
 - `:contains`, `:starts_with` and `:ends_with` never find a letter without its accents.
-- No place is among a plan's destinations twice, even in another spelling as described above. No
-  label is added twice, or to an item that has it.
-- A plan has a failure exactly when a rule aborts or compares a value that isn't a number. It then
-  names that rule and the cause, cancels every action, and only keeps the item.
+- No place is among a plan's destinations twice, even in another spelling as described above,
+  whether it's filled or plain. No label is added twice, or to an item that has it.
+- A plan has a failure exactly when a rule aborts, compares a value that isn't a number or reaches a
+  slot that can't be filled. It then names that rule and the cause, cancels every action, and only
+  keeps the item.
 - Unless a rule failed, the move or discard that survives is the one with precedence, every place
   that a copy was asked for gets the item, and each new label is added if the item lands
   anywhere. Each action that's merged or canceled has the right reason, with the rule responsible.
@@ -148,13 +229,16 @@ stack, and they assume the claims of Stet's own libraries. The code and its defi
 helpers, so what these do is only tested: which names are blank or the same (`unicode.trim` and
 `unicode.name_key`), which places are blank or spellings of one (`is_blank_place` and `place_key`),
 how text ignores case and encoding (`fold`), which marks are accents (`splits_letter`), what counts
-as a number (`to_number`), and what a pattern matches (`letters.matches`).
+as a number (`to_number`), what a pattern matches (`letters.matches`), how a template is read
+(`parse_template`), how a value is cleaned (`cleaned`), what a part gives (`part_of`), and just which
+characters become "_" (`as_folder_name`).
 
 **Also only tested:** which rule and mistake a refusal names, the default priority and precedence,
 the order of a plan's copies and labels and of a preview's lists, the JSON format, its refusal of
 unknown members and its limit of 256 levels, and some of the wording of messages. Whole plans and
 previews are compared with a separate plain model too, on random rules, and so are searches and
-patterns, on random accented words, and places, on random spellings of folders.
+patterns, on random accented words, places, on random spellings of folders, and which templates are
+refused, on every short mix of their punctuation.
 
-**Checked at run time,** and would panic: an assertion that a clash has a winner, and the stack, for
-rules nested far beyond the 10,000 levels that are tested.
+**Checked at run time,** and would panic: assertions that a clash has a winner and that an accepted
+template can be read, and the stack, for rules nested far beyond the 10,000 levels that are tested.
