@@ -1,11 +1,10 @@
 # Notes
 
 ## Open questions
-1. Should a slot's text that has only dots and spaces, such as ". .", become underscores too? The
-   ticket says "only dots", so it's left as it is. Storage that drops the dots and spaces at the end
-   of a name, as Windows does, may not take it for a folder of its own.
-2. Should `lower` and `domain` compose accents again? They don't, so "J" with U+030C gives "j" with
-   U+030C, while "ǰ" stays U+01F0. In a preview those are two spellings that `lower` doesn't cure.
+1. What should a slot give if its first letter, with its accents, takes more bytes than the limit?
+   The longest start that fits is then empty, and an empty slot can remove a level of folders, which
+   rule 10 forbids. So the slot gives "_", whatever text is around it, and the item is still filed.
+   It could instead use its fallback, or fail the rule.
 
 ## Rules that must always hold
 1. My item stays in the default place unless a surviving action moves or discards it.
@@ -23,6 +22,8 @@
     place.
 11. If a slot can't be filled, my item is simply kept.
 12. One item never changes another's plan.
+13. No slot fills in more bytes of a place than my limit.
+14. A slot's text that fits isn't cut.
 
 ## Other rules that a user would notice
 - A discard doesn't cancel copies, whatever its priority. To prevent them, discard and stop in an
@@ -65,3 +66,11 @@
 - The text around a template's slots stays exactly as it's written.
 - A filled place sets the spelling for later ones even if its move is overruled. Canceled decisions
   show the spelling that was taken too, also after a failure.
+- In a place, if a slot's text is only dots and whitespace, each dot becomes "_". A tab or a line
+  break counts as whitespace there, so a dot, a tab and a dot give "___".
+- `lower` and `domain` compose accents again, in a label too.
+- A slot's text is cut after its slashes and control characters have become "_". So each of those
+  counts as one byte, and a tab or a line break at the end of the cut text stays as "_".
+- If a cut leaves only dots and whitespace, each dot becomes "_".
+- A place is cut before its spelling is settled. So it can take a longer spelling from a plain
+  place, or from an earlier filled one.
