@@ -162,9 +162,9 @@ a value, but no part is taken from it. With no fallback the rule fails, and the 
 The cause is `:missing_value` or `:missing_part`, with the field of the first such slot.
 
 **In a place,** each `/`, `\` and control character in a slot's text becomes "_", and if that text is
-only dots, each dot does. That goes for fallbacks too, and not for labels. Nothing else is replaced
-or shortened, so your storage may still refuse a name. Start a template with a folder of your own,
-since `{client}` alone lets a stranger name any top folder.
+only dots and whitespace, each dot does. That goes for fallbacks too, and not for labels. Nothing
+else is replaced or shortened, so your storage may still refuse a name. Start a template with a
+folder of your own, since `{client}` alone lets a stranger name any top folder.
 
 A filled place that's another spelling of the default place, or of a place in any plain move or copy
 of the rule set, takes that spelling. Otherwise it takes the spelling of the first filled place in

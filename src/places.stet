@@ -25,15 +25,16 @@ internal fn place_key(place: Str) -> Text {
 internal fn as_folder_name(text: Str) -> Text {
   claim if text.size > 0 { is_one_name(result) }
 
-  is_only_dots = text.chars.all(c => c == '.')
+  has_no_name = text.chars.all(c => c == '.' or c.is_space())
   var name = ""
   for c in text.chars {
     invariant every byte in name.bytes { byte is not '/' | '\\' }
     invariant (any byte in name.bytes { byte != '.' })
-      or (_rest.size > 0 and (is_only_dots or not _rest.chars.all(next => next == '.')))
+      or (_rest.size > 0 and (has_no_name or not _rest.chars.all(next => next == '.')))
       or text.size == 0
 
-    is_unsafe = is_only_dots or c is '/' | '\\' | '\u{0}'..='\u{1f}' | '\u{7f}'..='\u{9f}'
+    is_unsafe =
+      (has_no_name and c == '.') or c is '/' | '\\' | '\u{0}'..='\u{1f}' | '\u{7f}'..='\u{9f}'
     name.push_char(if is_unsafe { '_' } else { c })
   }
 

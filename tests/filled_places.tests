@@ -85,6 +85,10 @@ test "a value or a fallback is made safe in a place, and not in a label" {
     ("a\\b\nc", "a_b_c", "a\\b\nc"),
     (" . ", "_", "."),
     ("...", "___", "..."),
+    (". .", "_ _", ". ."),
+    ("..\u{3000}.", "__\u{3000}_", "..\u{3000}."),
+    (".\t.", "___", ".\t."),
+    (". a .", ". a .", ". a ."),
   )
 
   slot = each(`{client}`, "\{absent?{given}}")

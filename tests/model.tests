@@ -136,7 +136,7 @@ fn model_fill(template: Str, is_place: Bool, rule: Rule, item: Item) -> Text fai
   }
 
   if is_place {
-    text = text.replace(if text.count(".") == text.size { "." } else { "/" }, "_")
+    text = text.replace(if text.replace(".", "").is_blank() { "." } else { "/" }, "_")
   }
 
   before + text + model_fill(after else "", is_place, rule, item)
@@ -320,7 +320,7 @@ const templates: List<Text> = [
 ]
 
 const slot_values: List<Text> = [
-  " ", "INBOX", "backup ", "Red", "A_b", "a/B", "..", "a@Bills", "a@",
+  " ", "INBOX", "backup ", "Red", "A_b", "a/B", "..", ". .", "a@Bills", "a@",
 ]
 
 fn with_slot_values(edit rng: Rng, item: Item) -> Item {

@@ -242,7 +242,8 @@ test "a slot never adds, removes or climbs a level" (seed: u64) {
     if plan.failure is not none {
       expect plan.destinations() == ["Inbox"]
     } else {
-      expect levels_of(plan.home else "") is ["Top", level, "In"] and level is not "" | "." | ".."
+      expect levels_of(plan.home else "") is ["Top", level, "In"]
+        and level.chars.any(c => c != '.' and not c.is_space())
     }
   }
 }
