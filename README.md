@@ -157,6 +157,8 @@ empty. A value is never read as a template.
 | `domain` | What follows the last "@", up to any whitespace or ">", in lower case |
 | `lower` | The whole value in lower case, by Unicode's default rules |
 
+`domain` and `lower` compose accents again, since some compose only with a small letter.
+
 If there's no value, or it lacks the part or has it empty, the fallback is used. That's cleaned like
 a value, but no part is taken from it. With no fallback the rule fails, and the item is simply kept.
 The cause is `:missing_value` or `:missing_part`, with the field of the first such slot.

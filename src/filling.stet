@@ -72,11 +72,19 @@ internal fn part_of(value: Str, part: Part) -> SlotText? {
   text = match part {
     :year => (try date_of(value)).year.zero_pad(4)
     :month => (try date_of(value)).month.zero_pad(2)
-    :domain => unicode.lower(try domain_of(value))
-    :lower => unicode.lower(value)
+    :domain => in_lower_case(try domain_of(value))
+    :lower => in_lower_case(value)
   }
 
   if text.is_empty() { none } else { text }
+}
+
+// The text is composed already, but some accents compose only with a small letter, as in "ǰ".
+fn in_lower_case(text: Str) -> Text {
+  lowered = unicode.lower(text)
+
+  // Those are all from U+0300 to U+036F, which start with these bytes. Most text has none.
+  if lowered.bytes.has(0xcc) or lowered.bytes.has(0xcd) { unicode.nfc(lowered) } else { lowered }
 }
 
 fn date_of(value: Str) -> Date? {

@@ -1,6 +1,7 @@
 // What slots give, as a user sees it. A label shows a slot's text with nothing replaced.
 
 import filing { Cause, Failure, Filer, Item, Plan, Rule, RuleSet, Step }
+import unicode
 
 type Fields = List<(Text, Text)>
 
@@ -108,6 +109,29 @@ test "a domain follows the last at sign, up to whitespace or a closing bracket" 
 
 test "lower follows Unicode's default rules" {
   expect label_for(`{a|lower}`, [("a", "Straße ΟΔΟΣ İI")]) == "straße οδος i\u{307}i"
+}
+
+test "lower and domain compose accents again" {
+  (given, expected) = each(
+    ("J\u{30c}", "\u{1f0}"),
+    ("\u{1f0}", "\u{1f0}"),
+    ("Α\u{342}", "\u{1fb6}"),
+    ("İ\u{331}", "i\u{331}\u{307}"),
+  )
+
+  expect label_for(`{a|lower} {b|domain}`, [("a", given), ("b", "x@{given}")])
+    == "{expected} {expected}"
+}
+
+test "in all of Unicode, lower leaves no letter and mark uncomposed" {
+  set_time_limit(120s)
+  chars = List.filled_by(0x110000, code => Char.of(u32(code))).filter_map(c => c)
+  capitals = chars.filter(c => unicode.lower_char(c) != c)
+  marks = chars.filter(c => unicode.category(c) is :nonspacing_mark)
+  for mark in marks {
+    value = capitals.map(capital => "{capital}{mark}").join("")
+    expect label_for(`{a|lower}`, [("a", value)]) == unicode.nfc(unicode.lower(unicode.nfc(value)))
+  }
 }
 
 test "a fallback stands in for a value or a part, and no part is taken from it" {

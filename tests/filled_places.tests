@@ -168,6 +168,11 @@ test "one item never changes how another's place is spelled" {
   expect clients_preview(`Clients/{client|lower}`).places.get("Clients/acme") == ["a", "b"]
 }
 
+test "lower gives one place for a letter that's composed only in lower case" {
+  rules = [rule("file", [:move_to_filled(`Mail/{subject|lower}`)])]
+  expect plan_with(rules, [("subject", each("J\u{30c}", "\u{1f0}"))]).home == "Mail/\u{1f0}"
+}
+
 test "braces in a plain step are plain text" {
   text = each(`Clients/{client}`, `{{`, `}`)
   plan = plan_with([rule("file", [:move_to(text), :label(text)])], [("client", "Acme")])
