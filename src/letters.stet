@@ -1,5 +1,5 @@
-// Searching text by whole letters. Some accented letters take several Chars even when they've been
-// composed, and a search must treat those as it treats "é".
+// Searching and cutting text by whole letters. Some accented letters take several Chars even when
+// they've been composed, and those must be treated as "é" is.
 
 import glob
 import ./meaning { has_letters_at }
@@ -111,6 +111,18 @@ fn letter_end(text: Str, start: Size) -> Size {
   while end < text.size and (not text.is_boundary(end) or splits_letter(text, end)) { end += 1 }
 
   end
+}
+
+// The longest start of the text that has only whole letters and fits. It may be empty.
+internal fn start_within(text: Str, max_bytes: Int) -> Str {
+  var start = text.first_bytes(max_bytes)
+  while splits_letter(text, start.size) {
+    decreases start.size
+
+    start = text.first_bytes(start.size - 1)
+  }
+
+  start
 }
 
 // Whether this position is between a letter and one of its accents.

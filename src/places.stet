@@ -1,6 +1,13 @@
 // Which places are blank, which are spellings of one place, and what a slot may put in one.
 
 import unicode
+import ./letters { start_within }
+
+// The most bytes that one character takes.
+internal const min_slot_limit = 4
+
+// How many bytes of a place one slot may fill in.
+internal type SlotLimit = Int where it >= min_slot_limit
 
 internal fn is_blank_place(place: Str) -> Bool {
   place.chars.all(c => c.is_space() or is_invisible(c))
@@ -19,6 +26,18 @@ internal fn place_key(place: Str) -> Text {
 
   (trimmed, _) = unicode.split_suffix_where(path, c => c == '/' or c.is_space())
   unicode.name_key(trimmed)
+}
+
+// What a slot's text comes to in a place.
+internal fn name_within(text: Str, limit: SlotLimit?) -> Text {
+  name = as_folder_name(text)
+  max_bytes = limit else return name
+  if name.size <= max_bytes { return name }
+
+  // A cut mustn't remove or climb a level. It leaves nothing if the first letter has too many
+  // accents to fit, and it may leave only dots.
+  (kept, _) = unicode.split_suffix_where(start_within(name, max_bytes), c => c.is_space())
+  if kept.is_empty() { "_" } else { as_folder_name(kept) }
 }
 
 // Makes a stranger's text safe as the name of one folder, or as a part of one.
