@@ -3,15 +3,25 @@
 import json { Json }
 import ./conditions { Facts, Item, UsedFields }
 import ./meaning { Seen, asked_by, calls_for, mentions }
+import ./places { SlotLimit }
 import ./plan { Plan, keep_after_failure, reconcile }
 import ./precedence { Precedence }
 import ./rules { PreparedRule, Rule, prepared_rules, rules_stand_for, run_rules }
 import ./spellings {
   Spellings, changes_only_spellings, in_one_spelling, leaves_one_spelling, respelled,
 }
-import ./validation { InvalidRules, are_two_spellings, are_valid, lists_places, validate }
+import ./validation {
+  InvalidRules, are_two_spellings, are_valid, is_valid_limit, lists_places, validate,
+  validate_limit,
+}
 
-pub data RuleSet { default_place: Text, rules: List<Rule>, precedence: Precedence = Precedence {} }
+pub data RuleSet {
+  default_place: Text,
+  rules: List<Rule>,
+  precedence: Precedence = Precedence {},
+  // In a place, a slot's text is cut to this many bytes of UTF-8. It has to be at least 4.
+  max_slot_bytes: Int? = none,
+}
 
 RuleSet is Json
 
@@ -34,12 +44,14 @@ pub type Filer {
   pub readonly default_place: Text,
   rules: List<PreparedRule>,
   precedence: Precedence,
+  max_slot_bytes: SlotLimit?,
   used_fields: UsedFields,
   plain_places: Spellings,
   // The rules as they were given, for the claims. This takes no memory.
   written: ProofOnly<RuleSet>,
 }
   claim @default_place == @written.default_place and @precedence == @written.precedence
+  claim @max_slot_bytes == @written.max_slot_bytes
   claim are_valid(@written.default_place, @written.rules)
   claim rules_stand_for(@rules, @written.rules, @used_fields)
   claim lists_places(@plain_places, @written.default_place, @written.rules)
@@ -47,19 +59,23 @@ pub type Filer {
 // Checks every rule, including branches that may never run, before any item is at stake.
 pub fn Filer.new(rule_set: RuleSet) -> Filer fails InvalidRules {
   claim terminates
-  claim succeeds == are_valid(rule_set.default_place, rule_set.rules)
+  claim succeeds
+    == (are_valid(rule_set.default_place, rule_set.rules)
+      and is_valid_limit(rule_set.max_slot_bytes))
   claim if succeeds { identical(result.written, rule_set) }
   claim if succeeds {
     result.default_place == rule_set.default_place and result.precedence == rule_set.precedence
   }
 
   plain_places = validate(rule_set.default_place, rule_set.rules)
+  max_slot_bytes = validate_limit(rule_set.max_slot_bytes)
   var used_fields = UsedFields {}
   rules = prepared_rules(rule_set.rules, edit used_fields)
   Filer {
     default_place: rule_set.default_place,
     rules,
     precedence: rule_set.precedence,
+    max_slot_bytes,
     used_fields,
     plain_places,
     written: proof_only(rule_set),
@@ -69,7 +85,7 @@ pub fn Filer.new(rule_set: RuleSet) -> Filer fails InvalidRules {
 // Runs the rules over the item, and returns what to do with it. If a rule fails, the plan is to
 // keep the item as it is, and its `failure` says why.
 pub fn Filer.plan(self, item: Item) -> Plan {
-  spec asked = asked_by(@written.rules, item)
+  spec asked = asked_by(@written.rules, item, @max_slot_bytes)
   spec requests = in_one_spelling(asked.requests, @plain_places)
 
   claim terminates
@@ -90,7 +106,7 @@ pub fn Filer.plan(self, item: Item) -> Plan {
   // The harm: a plan does something that the rule it names never said.
   claim every decision in result.decisions {
     any rule in @written.rules {
-      rule.name == decision.rule and calls_for(rule.then, item, decision.action)
+      rule.name == decision.rule and calls_for(rule.then, item, decision.action, @max_slot_bytes)
     }
   }
 
@@ -119,7 +135,7 @@ pub fn Filer.plan(self, item: Item) -> Plan {
   }
 
   facts = Facts.of(item, @used_fields)
-  var run = run_rules(@rules, facts)
+  var run = run_rules(@rules, facts, @max_slot_bytes)
 
   proof spells_as_written(self, item)
   proof leaves_one_spelling(asked.requests, @plain_places)
@@ -137,12 +153,12 @@ pub fn Filer.plan(self, item: Item) -> Plan {
 // nothing if there are no slots.
 proof fn spells_as_written(filer: Filer, item: Item) {
   spec rules = filer.written.rules
-  spec asked = asked_by(rules, item).requests
+  spec asked = asked_by(rules, item, filer.max_slot_bytes).requests
   spec requests = in_one_spelling(asked, filer.plain_places)
 
   claim every request in requests {
     any rule in rules {
-      rule.name == request.rule and calls_for(rule.then, item, request.action)
+      rule.name == request.rule and calls_for(rule.then, item, request.action, filer.max_slot_bytes)
     }
   }
 

@@ -4,11 +4,11 @@ import time { Date }
 import unicode
 import ./conditions { Facts }
 import ./meaning { after_pieces, slot_filling }
-import ./places { as_folder_name, levels_of, same_text_keeps_levels, stays_in_last_level }
+import ./places { SlotLimit, levels_of, name_within, same_text_keeps_levels, stays_in_last_level }
 import ./rules { Cause }
 import ./templates { Part, Piece, Slot, SlotText }
 
-internal type Target = label | place
+internal type Target = label | place(SlotLimit?)
 
 internal fn fill(template: [Piece], target: Target, facts: Facts) -> Text fails Cause {
   claim if reads_only(template, facts.kept_fields.slots) {
@@ -17,7 +17,7 @@ internal fn fill(template: [Piece], target: Target, facts: Facts) -> Text fails 
   }
 
   // The harm: a stranger's value adds, removes or climbs a level of folders.
-  claim if succeeds and target is :place {
+  claim if succeeds and target is :place(_) {
     levels_of(result) == levels_of(with_x_in_slots(template))
   }
 
@@ -28,21 +28,21 @@ internal fn fill(template: [Piece], target: Target, facts: Facts) -> Text fails 
         == after_pieces(template, 0, target, facts.seen.item, "")
     }
 
-    invariant if target is :place {
+    invariant if target is :place(_) {
       levels_of(text) == levels_of(with_x_in_slots(template[..at]))
     }
 
     spec sample = with_x_in_slots(template[..at])
     match piece {
       :literal(literal) => {
-        if target is :place {
+        if target is :place(_) {
           proof same_text_keeps_levels(text, sample, literal)
         }
 
         text.add(literal)
       }
-      :slot(slot) if target is :place => {
-        name = as_folder_name(slot_text(slot, facts))
+      :slot(slot) if target is :place(limit) => {
+        name = name_within(slot_text(slot, facts), limit)
         proof stays_in_last_level(text, name)
         text.add(name)
       }

@@ -5,7 +5,7 @@ import unicode
 import ./conditions { Condition, FieldTest, Item, fold, to_number }
 import ./filling { Target, part_of }
 import ./letters { matches, splits_letter }
-import ./places { as_folder_name }
+import ./places { SlotLimit, name_within }
 import ./precedence { Action, Request }
 import ./rules { Branch, Cause, Failure, Rule, Step }
 import ./spellings { is_same_action }
@@ -15,24 +15,30 @@ import ./templates { Part, Piece, Slot, SlotText, cleaned, parse_template }
 // it was filled, and `in_one_spelling` says what becomes of that.
 internal spec data Asked { requests: List<Request>, failure: Failure? = none }
 
-internal spec fn asked_by(rules: [Rule], item: Item) -> Asked {
-  after_rules(rules, 0, Seen { item }, [])
+internal spec fn asked_by(rules: [Rule], item: Item, limit: SlotLimit?) -> Asked {
+  after_rules(rules, 0, Seen { item }, [], limit)
 }
 
 // Runs the rules from `at` on, when those before have made the `earlier` requests.
-internal spec fn after_rules(rules: [Rule], at: Int, seen: Seen, earlier: [Request]) -> Asked {
+internal spec fn after_rules(
+  rules: [Rule],
+  at: Int,
+  seen: Seen,
+  earlier: [Request],
+  limit: SlotLimit?,
+) -> Asked {
   claim every request in result.requests {
     earlier.has(request) or any rule in rules {
-      rule.name == request.rule and calls_for(rule.then, seen.item, request.action)
+      rule.name == request.rule and calls_for(rule.then, seen.item, request.action, limit)
     }
   }
 
   if not 0 <= at < rules.size { return Asked { requests: earlier } }
   rule = rules[at]
-  done = after_rule(rule, Progress { seen })
+  done = after_rule(rule, Progress { seen }, limit)
   requests = earlier + requests_of(rule.name, rule.priority, done.actions)
   match done.state {
-    :running => after_rules(rules, at + 1, done.seen, requests)
+    :running => after_rules(rules, at + 1, done.seen, requests, limit)
     :stopped => Asked { requests }
     :failed(cause) => Asked { requests, failure: Failure { rule: rule.name, cause } }
   }
@@ -47,30 +53,35 @@ internal spec data Progress { seen: Seen, actions: List<Action> = [], state: Sta
 
 internal spec type State = running | stopped | failed(Cause)
 
-internal spec fn after_rule(rule: Rule, before: Progress) -> Progress {
+internal spec fn after_rule(rule: Rule, before: Progress, limit: SlotLimit?) -> Progress {
   match before.seen.answer(rule.when) {
-    :yes => after_steps(rule.then, 0, before)
+    :yes => after_steps(rule.then, 0, before, limit)
     :no => before
     :not_a_number(field) => Progress { ..before, state: :failed(:not_a_number(field)) }
   }
 }
 
-internal spec fn after_steps(steps: [Step], at: Int, before: Progress) -> Progress {
+internal spec fn after_steps(
+  steps: [Step],
+  at: Int,
+  before: Progress,
+  limit: SlotLimit?,
+) -> Progress {
   claim result.seen.item == before.seen.item
   claim every action in result.actions {
-    before.actions.has(action) or calls_for(steps, before.seen.item, action)
+    before.actions.has(action) or calls_for(steps, before.seen.item, action, limit)
   }
 
   if not 0 <= at < steps.size or before.state is not :running { return before }
-  after_steps(steps, at + 1, after_step(steps[at], before))
+  after_steps(steps, at + 1, after_step(steps[at], before, limit), limit)
 }
 
-internal spec fn after_step(step: Step, before: Progress) -> Progress {
+internal spec fn after_step(step: Step, before: Progress, limit: SlotLimit?) -> Progress {
   claim result.seen.item == before.seen.item
   claim every action in result.actions {
     before.actions.has(action)
       or step_mentions(step, action)
-      or step_fills(step, before.seen.item, action)
+      or step_fills(step, before.seen.item, action, limit)
   }
 
   match step {
@@ -78,35 +89,40 @@ internal spec fn after_step(step: Step, before: Progress) -> Progress {
     :move_to(place) => before.asking(:move_to(place))
     :copy_to(place) => before.asking(:copy_to(place))
     :discard => before.asking(:discard)
-    :first_match(branches) => after_first_match(branches, 0, before)
+    :first_match(branches) => after_first_match(branches, 0, before, limit)
     :stop => Progress { ..before, state: :stopped }
     :abort(reason) => Progress { ..before, state: :failed(:aborted(reason)) }
     :label_filled(template) => match filling_of(template, :label, before.seen.item) {
       :text(label) => before.labeling(label)
       :unfilled(cause) => Progress { ..before, state: :failed(cause) }
     }
-    :move_to_filled(template) => match filling_of(template, :place, before.seen.item) {
+    :move_to_filled(template) => match filling_of(template, :place(limit), before.seen.item) {
       :text(place) => before.asking(:move_to(place))
       :unfilled(cause) => Progress { ..before, state: :failed(cause) }
     }
-    :copy_to_filled(template) => match filling_of(template, :place, before.seen.item) {
+    :copy_to_filled(template) => match filling_of(template, :place(limit), before.seen.item) {
       :text(place) => before.asking(:copy_to(place))
       :unfilled(cause) => Progress { ..before, state: :failed(cause) }
     }
   }
 }
 
-internal spec fn after_first_match(branches: [Branch], at: Int, before: Progress) -> Progress {
+internal spec fn after_first_match(
+  branches: [Branch],
+  at: Int,
+  before: Progress,
+  limit: SlotLimit?,
+) -> Progress {
   claim result.seen.item == before.seen.item
   claim every action in result.actions {
     before.actions.has(action)
-      or any branch in branches { calls_for(branch.then, before.seen.item, action) }
+      or any branch in branches { calls_for(branch.then, before.seen.item, action, limit) }
   }
 
   if not 0 <= at < branches.size { return before }
   match before.seen.answer(branches[at].when) {
-    :yes => after_steps(branches[at].then, 0, before)
-    :no => after_first_match(branches, at + 1, before)
+    :yes => after_steps(branches[at].then, 0, before, limit)
+    :no => after_first_match(branches, at + 1, before, limit)
     :not_a_number(field) => Progress { ..before, state: :failed(:not_a_number(field)) }
   }
 }
@@ -119,8 +135,8 @@ spec fn Progress.labeling(self, label: Text) -> Progress {
   Progress { ..@asking(:label(label)), seen: @seen.with_label(label) }
 }
 
-internal spec fn calls_for(steps: [Step], item: Item, action: Action) -> Bool {
-  mentions(steps, action) or fills(steps, item, action)
+internal spec fn calls_for(steps: [Step], item: Item, action: Action, limit: SlotLimit?) -> Bool {
+  mentions(steps, action) or fills(steps, item, action, limit)
 }
 
 // Whether the steps have this action as a plain step anywhere, whether or not it would run.
@@ -140,19 +156,19 @@ internal spec fn step_mentions(step: Step, action: Action) -> Bool {
 }
 
 // Whether the steps have a template anywhere that gives this action for the item, in some spelling.
-internal spec fn fills(steps: [Step], item: Item, action: Action) -> Bool {
-  any step in steps { step_fills(step, item, action) }
+internal spec fn fills(steps: [Step], item: Item, action: Action, limit: SlotLimit?) -> Bool {
+  any step in steps { step_fills(step, item, action, limit) }
 }
 
-internal spec fn step_fills(step: Step, item: Item, action: Action) -> Bool {
+internal spec fn step_fills(step: Step, item: Item, action: Action, limit: SlotLimit?) -> Bool {
   match step {
     :label_filled(template) =>
       filling_of(template, :label, item) is :text(label) and action == :label(label)
-    :move_to_filled(template) =>
-      filling_of(template, :place, item) is :text(place) and is_same_action(action, :move_to(place))
-    :copy_to_filled(template) =>
-      filling_of(template, :place, item) is :text(place) and is_same_action(action, :copy_to(place))
-    :first_match(branches) => any branch in branches { fills(branch.then, item, action) }
+    :move_to_filled(template) => filling_of(template, :place(limit), item) is :text(place)
+      and is_same_action(action, :move_to(place))
+    :copy_to_filled(template) => filling_of(template, :place(limit), item) is :text(place)
+      and is_same_action(action, :copy_to(place))
+    :first_match(branches) => any branch in branches { fills(branch.then, item, action, limit) }
     :label(_) | :move_to(_) | :copy_to(_) | :discard | :stop | :abort(_) => false
   }
 }
@@ -185,7 +201,7 @@ spec fn piece_filling(piece: Piece, target: Target, item: Item) -> Filling {
   match piece {
     :literal(text) => :text(text)
     :slot(slot) => match slot_filling(slot, item) {
-      :text(text) => :text(if target is :place { folder_name(text) } else { text })
+      :text(text) => :text(if target is :place(limit) { folder_name(text, limit) } else { text })
       :unfilled(cause) => :unfilled(cause)
     }
   }
@@ -326,18 +342,18 @@ spec fn part_in(value: Text, part: Part) -> SlotText? {
   if part_of(value, part) returns _ { part_of(value, part) } else { none }
 }
 
-spec fn folder_name(text: Text) -> Text {
-  if as_folder_name(text) returns _ { as_folder_name(text) } else { "_" }
+spec fn folder_name(text: Text, limit: SlotLimit?) -> Text {
+  if name_within(text, limit) returns _ { name_within(text, limit) } else { "_" }
 }
 
 spec fn joined(a: Text, b: Text) -> Text {
   if a.size + b.size <= Size.max_items() { a + b } else { a }
 }
 
-proof fn fills_any_spelling(steps: [Step], item: Item, a: Action, b: Action) {
-  about fills(steps, item, a), is_same_action(b, a)
+proof fn fills_any_spelling(steps: [Step], item: Item, a: Action, b: Action, limit: SlotLimit?) {
+  about fills(steps, item, a, limit), is_same_action(b, a)
 
-  require fills(steps, item, a), is_same_action(b, a)
+  require fills(steps, item, a, limit), is_same_action(b, a)
 
-  claim fills(steps, item, b)
+  claim fills(steps, item, b, limit)
 }

@@ -41,7 +41,7 @@ internal fn name_within(text: Str, limit: SlotLimit?) -> Text {
 }
 
 // Makes a stranger's text safe as the name of one folder, or as a part of one.
-internal fn as_folder_name(text: Str) -> Text {
+fn as_folder_name(text: Str) -> Text {
   claim if text.size > 0 { is_one_name(result) }
 
   has_no_name = text.chars.all(c => c == '.' or c.is_space())

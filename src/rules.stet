@@ -6,6 +6,7 @@ import ./meaning {
   Progress, State, after_first_match, after_rule, after_rules, after_steps, fills, pieces_of,
   requests_of,
 }
+import ./places { SlotLimit }
 import ./precedence { Action, Request }
 import ./templates { Piece, Template, parse_template }
 
@@ -133,7 +134,7 @@ internal data Run { requests: List<Request>, failure: Failure? }
 
 type Flow = go_on | stop
 
-internal fn run_rules(rules: [PreparedRule], take facts: Facts) -> Run {
+internal fn run_rules(rules: [PreparedRule], take facts: Facts, limit: SlotLimit?) -> Run {
   // No failure is swallowed or made up, and no rule runs after a stop or a failure.
   claim (result.failure is not none) == (PreparedRule.run failed _)
   claim before PreparedRule.run {
@@ -142,7 +143,7 @@ internal fn run_rules(rules: [PreparedRule], take facts: Facts) -> Run {
 
   claim every written: List<Rule> {
     if rules_stand_for(rules, written, facts.kept_fields) {
-      asked = after_rules(written, 0, facts.seen, [])
+      asked = after_rules(written, 0, facts.seen, [], limit)
       result.requests == asked.requests and result.failure == asked.failure
     }
   }
@@ -152,13 +153,13 @@ internal fn run_rules(rules: [PreparedRule], take facts: Facts) -> Run {
     invariant identical(facts.kept_fields, old facts.kept_fields)
     invariant every written: List<Rule> {
       if rules_stand_for(rules, written, old facts.kept_fields) {
-        after_rules(written, at, facts.seen, requests)
-          == after_rules(written, 0, old facts.seen, [])
+        after_rules(written, at, facts.seen, requests, limit)
+          == after_rules(written, 0, old facts.seen, [], limit)
       }
     }
 
     var actions = List<Action>(), failure: Failure? = none
-    flow = rule.run(edit facts, edit actions) catch cause {
+    flow = rule.run(edit facts, edit actions, limit) catch cause {
       failure = Failure { rule: rule.name, cause }
       Flow.stop
     }
@@ -177,11 +178,12 @@ internal fn run_rules(rules: [PreparedRule], take facts: Facts) -> Run {
   Run { requests, failure: none }
 }
 
-fn PreparedRule.run(self, edit facts: Facts, edit actions: List<Action>) -> Flow fails Cause {
+fn PreparedRule.run(self, edit facts: Facts, edit actions: List<Action>, limit: SlotLimit?) -> Flow
+    fails Cause {
   claim identical(facts.kept_fields, old facts.kept_fields)
   claim every written: Rule {
     if @stands_for(written, old facts.kept_fields) {
-      expected = after_rule(written, Progress { seen: old facts.seen, actions: old actions })
+      expected = after_rule(written, Progress { seen: old facts.seen, actions: old actions }, limit)
       facts.seen == expected.seen
         and actions == expected.actions
         and (if succeeds { expected.state == state_after(result) })
@@ -189,15 +191,20 @@ fn PreparedRule.run(self, edit facts: Facts, edit actions: List<Action>) -> Flow
     }
   }
 
-  if holds(@when, facts) { run_steps(@then, edit facts, edit actions) } else { :go_on }
+  if holds(@when, facts) { run_steps(@then, edit facts, edit actions, limit) } else { :go_on }
 }
 
-fn run_steps(steps: [PreparedStep], edit facts: Facts, edit actions: List<Action>) -> Flow
-    fails Cause {
+fn run_steps(
+  steps: [PreparedStep],
+  edit facts: Facts,
+  edit actions: List<Action>,
+  limit: SlotLimit?,
+) -> Flow fails Cause {
   claim identical(facts.kept_fields, old facts.kept_fields)
   claim every written: List<Step> {
     if steps_stand_for(steps, written, old facts.kept_fields) {
-      expected = after_steps(written, 0, Progress { seen: old facts.seen, actions: old actions })
+      expected =
+        after_steps(written, 0, Progress { seen: old facts.seen, actions: old actions }, limit)
       facts.seen == expected.seen
         and actions == expected.actions
         and (if succeeds { expected.state == state_after(result) })
@@ -208,8 +215,8 @@ fn run_steps(steps: [PreparedStep], edit facts: Facts, edit actions: List<Action
   for at, step in steps {
     invariant every written: List<Step> {
       if steps_stand_for(steps, written, old facts.kept_fields) {
-        after_steps(written, at, Progress { seen: facts.seen, actions })
-          == after_steps(written, 0, Progress { seen: old facts.seen, actions: old actions })
+        after_steps(written, at, Progress { seen: facts.seen, actions }, limit)
+          == after_steps(written, 0, Progress { seen: old facts.seen, actions: old actions }, limit)
       }
     }
 
@@ -221,8 +228,8 @@ fn run_steps(steps: [PreparedStep], edit facts: Facts, edit actions: List<Action
       :move_to(place) => actions.push(:move_to(place))
       :copy_to(place) => actions.push(:copy_to(place))
       :discard => actions.push(:discard)
-      :first_match(branches) => if run_first_match(branches, edit facts, edit actions) is :stop {
-        return :stop
+      :first_match(branches) => {
+        if run_first_match(branches, edit facts, edit actions, limit) is :stop { return :stop }
       }
       :stop => return :stop
       :abort(reason) => fail Cause.aborted(reason)
@@ -231,8 +238,8 @@ fn run_steps(steps: [PreparedStep], edit facts: Facts, edit actions: List<Action
         facts.add_label(label)
         actions.push(:label(label))
       }
-      :move_to_filled(template) => actions.push(:move_to(fill(template, :place, facts)))
-      :copy_to_filled(template) => actions.push(:copy_to(fill(template, :place, facts)))
+      :move_to_filled(template) => actions.push(:move_to(fill(template, :place(limit), facts)))
+      :copy_to_filled(template) => actions.push(:copy_to(fill(template, :place(limit), facts)))
     }
   }
 
@@ -243,12 +250,14 @@ fn run_first_match(
   branches: [PreparedBranch],
   edit facts: Facts,
   edit actions: List<Action>,
+  limit: SlotLimit?,
 ) -> Flow fails Cause {
+  spec start = Progress { seen: old facts.seen, actions: old actions }
+
   claim identical(facts.kept_fields, old facts.kept_fields)
   claim every written: List<Branch> {
     if branches_stand_for(branches, written, old facts.kept_fields) {
-      expected =
-        after_first_match(written, 0, Progress { seen: old facts.seen, actions: old actions })
+      expected = after_first_match(written, 0, start, limit)
       facts.seen == expected.seen
         and actions == expected.actions
         and (if succeeds { expected.state == state_after(result) })
@@ -259,12 +268,13 @@ fn run_first_match(
   for at, branch in branches {
     invariant every written: List<Branch> {
       if branches_stand_for(branches, written, old facts.kept_fields) {
-        after_first_match(written, at, Progress { seen: old facts.seen, actions: old actions })
-          == after_first_match(written, 0, Progress { seen: old facts.seen, actions: old actions })
+        after_first_match(written, at, start, limit) == after_first_match(written, 0, start, limit)
       }
     }
 
-    if holds(branch.when, facts) { return run_steps(branch.then, edit facts, edit actions) }
+    if holds(branch.when, facts) {
+      return run_steps(branch.then, edit facts, edit actions, limit)
+    }
   }
 
   :go_on
@@ -374,10 +384,11 @@ proof fn no_slots_fill_nothing(
   fields: UsedFields,
   item: Item,
   action: Action,
+  limit: SlotLimit?,
 ) {
-  about steps_stand_for(steps, written, fields), fills(written, item, action)
+  about steps_stand_for(steps, written, fields), fills(written, item, action, limit)
 
   require steps_stand_for(steps, written, fields), fields.slots.is_empty()
 
-  claim not fills(written, item, action)
+  claim not fills(written, item, action, limit)
 }

@@ -3,13 +3,16 @@
 import unicode
 import ./conditions { Condition, FieldTest }
 import ./meaning { mentions }
-import ./places { is_blank_place, place_key }
+import ./places { SlotLimit, is_blank_place, min_slot_limit, place_key }
 import ./rules { Branch, Rule, Step }
 import ./spellings { Spellings }
 import ./templates { TemplateSlip, parse_template }
 
 // `position` is that of the rule in its set, counting from 0.
-pub type InvalidRules = blank_default_place | in_rule(position: Size, name: Text, mistake: Mistake)
+pub type InvalidRules =
+  | blank_default_place
+  | in_rule(position: Size, name: Text, mistake: Mistake)
+  | slot_limit_too_small(Int)
 
 pub type Mistake =
   // A plan couldn't say which rule asked for an action.
@@ -35,6 +38,8 @@ InvalidRules is Shown {
     match self {
       :blank_default_place => "the default place is blank"
       :in_rule(position, name, mistake) => "rules[{position}] (\"{name}\") {describe(mistake)}"
+      :slot_limit_too_small(limit) =>
+        "max_slot_bytes is {limit}, and a limit under {min_slot_limit} is too small"
     }
   }
 }
@@ -89,6 +94,11 @@ internal fn validate(default_place: Str, rules: [Rule]) -> Spellings fails Inval
   }
 
   spellings
+}
+
+internal fn validate_limit(max_slot_bytes: Int?) -> SlotLimit? fails InvalidRules {
+  limit = max_slot_bytes else return none
+  SlotLimit.of(limit) else fail :slot_limit_too_small(limit)
 }
 
 fn validate_rule(rule: Rule, edit names: Set<Text>, edit spellings: Spellings) fails Mistake {
@@ -266,6 +276,10 @@ internal spec fn are_valid(default_place: Text, rules: [Rule]) -> Bool {
       }
     }
   }
+}
+
+internal spec fn is_valid_limit(max_slot_bytes: Int?) -> Bool {
+  if max_slot_bytes is some(limit) { limit >= 4 }
 }
 
 spec fn are_sound(rules: [Rule]) -> Bool {

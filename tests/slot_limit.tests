@@ -1,0 +1,109 @@
+// The limit on how many bytes of a place a slot fills in, as a user sees it.
+
+import filing { Branch, Decision, Filer, InvalidRules, Item, Plan, Rule, RuleSet, Step }
+import json
+
+type Fields = List<(Text, Text)>
+
+fn rule_set_with(max_slot_bytes: Int?, then: List<Step>) -> RuleSet {
+  rules = [Rule { name: "file", when: :always, then }]
+  RuleSet { default_place: "Inbox", rules, max_slot_bytes }
+}
+
+fn plan_with(limit: Int?, steps: List<Step>, fields: Fields) -> Plan {
+  Filer.new(rule_set_with(limit, steps)).plan(Item { id: "1", fields })
+}
+
+fn mail_plan(limit: Int?, subject: Str) -> Plan {
+  plan_with(limit, [:move_to_filled(`Mail/{subject}`)], [("subject", subject)])
+}
+
+test "a slot's text is cut if it doesn't fit, and the decision shows that" {
+  expect mail_plan(10, each("Invoice 88", "Invoice 889")).destinations() == ["Mail/Invoice 88"]
+
+  plan = mail_plan(10, "Quarterly report")
+  expect plan.destinations() == ["Mail/Quarterly"]
+  expect plan.decisions
+    == [Decision { rule: "file", action: :move_to("Mail/Quarterly"), outcome: :planned }]
+}
+
+test "with no limit, nothing is cut" {
+  expect mail_plan(none, "x".repeat(998)).destinations() == ["Mail/" + "x".repeat(998)]
+}
+
+test "the limit counts the bytes that end up in the place" {
+  expect mail_plan(10, "請求書の送付").destinations() == ["Mail/請求書"]
+  expect mail_plan(10, "Cafe\u{301} Noir").destinations() == ["Mail/Caf\u{e9} Noir"]
+  expect mail_plan(4, " a\u{200b}b\u{85}c ").destinations() == ["Mail/ab_c"]
+
+  // The first letter grows in lower case, from two bytes to three.
+  expect plan_with(4, [:move_to_filled(`{a|lower}`)], [("a", "Ⱥbc")]).home == "ⱥb"
+}
+
+test "a letter is never parted from its accents" {
+  subject = "Ade\u{1ecd}\u{300}la"
+  expect mail_plan(each(6, 7), subject).destinations() == ["Mail/Ade"]
+  expect mail_plan(8, subject).destinations() == ["Mail/Ade\u{1ecd}\u{300}"]
+}
+
+test "values and fallbacks are cut, and labels, plain places and other text aren't" {
+  steps: List<Step> = [
+    :move_to_filled(`Clients/{client} files/{date|year?No date given}`),
+    :label_filled(`{client}`),
+    :copy_to("Correspondence"),
+  ]
+
+  plan = plan_with(8, steps, [("client", "Nord A/S Holding")])
+  expect plan.destinations() == ["Clients/Nord A_S files/No date", "Correspondence"]
+  expect plan.labels == ["Nord A/S Holding"]
+}
+
+test "each slot is counted alone, also in a copy and in a branch" {
+  copying = Step.copy_to_filled(`{from|domain}/{date|year}{date|month}`)
+  step = each(copying, :first_match([Branch { when: :always, then: [copying] }]))
+  fields: Fields = [("from", "Ann <ann@Bank.Example>"), ("date", "2026-12-31")]
+  expect plan_with(4, [step], fields).destinations() == ["Inbox", "bank/202612"]
+}
+
+test "a limit under 4 is refused, even with no template" {
+  limit = each(3, 0, -1, Int.min_value())
+  step = each(Step.move_to("Mail"), :move_to_filled(`Mail/{subject}`))
+  expect Filer.new(rule_set_with(limit, [step])) fails :slot_limit_too_small(limit)
+  expect "{InvalidRules.slot_limit_too_small(3)}"
+    == "max_slot_bytes is 3, and a limit under 4 is too small"
+}
+
+test "a limit is saved, and a rule set that has none is saved and read as before" {
+  limited = rule_set_with(100, [:move_to_filled(`Mail/{subject}`)])
+  expect RuleSet.from_json(limited.to_json()) == limited
+
+  saved = `{"default_place": "Inbox", "rules": []`
+  expect RuleSet.from_json(saved + "}").max_slot_bytes is none
+  expect not RuleSet.from_json(saved + "}").to_json().contains("max_slot_bytes")
+  expect RuleSet.from_json(saved + `, "max_slot_bytes": 100}`).max_slot_bytes == 100
+  expect RuleSet.from_json(saved + `, "max_slot_bytes": 10.5}`) fails json.Error { .. }
+}
+
+test "dots and whitespace are replaced in a place and not in a label, with a limit or without" {
+  steps: List<Step> = [:move_to_filled(`Mail/{subject}`), :label_filled(`{subject}`)]
+  limits: List<Int?> = [none, 4]
+  plan = plan_with(each(limits), steps, [("subject", ". .")])
+  expect plan.destinations() == ["Mail/_ _"] and plan.labels == [". ."]
+}
+
+test "a cut neither climbs a level nor removes one" {
+  expect mail_plan(4, "..  Payroll").destinations() == ["Mail/__"]
+  expect mail_plan(10, "x" + "\u{301}".repeat(5) + " hello").destinations() == ["Mail/_"]
+}
+
+test "places that are one once they're cut get the item once" {
+  steps: List<Step> = [:move_to_filled(`{a}`), :copy_to_filled(`{b}`), :copy_to_filled(`{c}`)]
+  fields: Fields = [("a", "Bills 2026"), ("b", "BILLS 2027"), ("c", "inbox zero")]
+  plan = plan_with(6, steps, fields)
+  expect plan.destinations() == ["Bills", "Inbox"] and plan.decisions[1].outcome == :merged("file")
+}
+
+test "a cut place takes a plain place's spelling, even if that's longer" {
+  steps: List<Step> = [:move_to_filled(`{a}`), :copy_to("Cafe\u{301}/")]
+  expect plan_with(5, steps, [("a", "Café Noir")]).destinations() == ["Cafe\u{301}/"]
+}
