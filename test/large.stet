@@ -2,8 +2,8 @@
 
 import filing { Branch, Condition, Filer, Item, Preview, Rule, RuleSet, Step }
 
-fn filer_with(take rules: List<Rule>) -> Filer {
-  Filer.new(RuleSet { default_place: "Inbox", rules })
+fn filer_with(take rules: List<Rule>, max_slot_bytes: Int? = none) -> Filer {
+  Filer.new(RuleSet { default_place: "Inbox", rules, max_slot_bytes })
 }
 
 fn large_batch() -> Bool {
@@ -104,6 +104,24 @@ fn large_filled_value() -> Bool {
   filer_with([rule]).plan(item).home == "café_".repeat(1_750_000)
 }
 
+fn large_cut_batch() -> Bool {
+  rule = Rule { name: "file", when: :always, then: [:move_to_filled(`Mail/{subject}`)] }
+  items = List.filled_by(100_000, n => Item {
+    id: "{n}",
+    fields: [("Subject", "{n % 10} " + "請".repeat(100))],
+  })
+
+  places = Preview.new(filer_with([rule], 255), items).places
+  places.size == 10 and places.get("Mail/7 " + "請".repeat(84))?.size == 10_000
+}
+
+// The cut has to go back over 10 MB of accents, and then over 1 MB of spaces.
+fn large_cut_value() -> Bool {
+  rule = Rule { name: "r", when: :always, then: [:move_to_filled(`{body}`)] }
+  body = "a" + " ".repeat(1_000_000) + "x" + "\u{301}".repeat(5_500_000)
+  filer_with([rule], 11_000_000).plan(Item { id: "1", fields: [("body", body)] }).home == "a"
+}
+
 data WrongAnswer { name: Text }
 
 fn check_case<E>(name: Str, is_right: fn() -> Bool fails E) {
@@ -122,4 +140,6 @@ fn main() {
   check_case("100,000 filled places for one item", () => many_filled_places())
   check_case("a template with 500,000 slots", () => large_template())
   check_case("a slot's value of 12 MB", () => large_filled_value())
+  check_case("100,000 subjects that are cut", () => large_cut_batch())
+  check_case("a cut in a value of 12 MB", () => large_cut_value())
 }

@@ -21,10 +21,12 @@ test "plans and previews agree with the model" (seed: u64, precedence: Precedenc
 
   // The same again, with templates in some of the steps and more values for their slots.
   filling = rules.map(rule => Rule { ..rule, then: with_templates(edit rng, rule.then) })
-  expect_agreement(
-    RuleSet { default_place: "Inbox", rules: filling, precedence },
-    items.map(item => with_slot_values(edit rng, item)),
-  )
+  filled_items = items.map(item => with_slot_values(edit rng, item))
+  rule_set = RuleSet { default_place: "Inbox", rules: filling, precedence }
+  expect_agreement(rule_set, filled_items)
+
+  // And again, with a limit that some of those values are over.
+  expect_agreement(RuleSet { ..rule_set, max_slot_bytes: 4 + rng.below(3) }, filled_items)
 }
 
 fn expect_agreement(rule_set: RuleSet, items: [Item]) {
@@ -67,7 +69,7 @@ fn model_plan(rule_set: RuleSet, item: Item) -> ModelPlan {
   var asked = List<Asked>(), failure: Failure? = none
   for rule in rule_set.rules {
     whole_rule = Step.first_match([Branch { when: rule.when, then: rule.then }])
-    model_step(whole_rule, rule, item, edit asked) catch stopped {
+    model_step(whole_rule, rule, item, rule_set.max_slot_bytes, edit asked) catch stopped {
       failure = stopped.failure
       break
     }
@@ -92,14 +94,15 @@ fn model_plan(rule_set: RuleSet, item: Item) -> ModelPlan {
   ModelPlan { home: "Inbox", decisions, failure }
 }
 
-fn model_step(step: Step, rule: Rule, item: Item, edit asked: List<Asked>) fails Stopped {
+fn model_step(step: Step, rule: Rule, item: Item, limit: Int?, edit asked: List<Asked>)
+    fails Stopped {
   action: Action = match step {
     :label(label) => :label(label)
     :move_to(place) => :move_to(place)
     :copy_to(place) => :copy_to(place)
-    :label_filled(template) => :label(model_fill(template, false, rule, item))
-    :move_to_filled(template) => :move_to(model_fill(template, true, rule, item))
-    :copy_to_filled(template) => :copy_to(model_fill(template, true, rule, item))
+    :label_filled(template) => :label(model_fill(template, false, none, rule, item))
+    :move_to_filled(template) => :move_to(model_fill(template, true, limit, rule, item))
+    :copy_to_filled(template) => :copy_to(model_fill(template, true, limit, rule, item))
     :discard => :discard
     :stop => fail Stopped { failure: none }
     :abort(reason) => fail Stopped { failure: Failure { rule: rule.name, cause: :aborted(reason) } }
@@ -107,7 +110,7 @@ fn model_step(step: Step, rule: Rule, item: Item, edit asked: List<Asked>) fails
     :first_match(branches) => {
       holds = model_holds(branches[0].when, rule, item, asked)
       next: List<Step> = if holds { branches[0].then } else { [:first_match(copy branches[1..])] }
-      for one in next { model_step(one, rule, item, edit asked) }
+      for one in next { model_step(one, rule, item, limit, edit asked) }
       return
     }
   }
@@ -116,7 +119,8 @@ fn model_step(step: Step, rule: Rule, item: Item, edit asked: List<Asked>) fails
 }
 
 // No template here has a real brace, and the only part is `lower` or `domain`.
-fn model_fill(template: Str, is_place: Bool, rule: Rule, item: Item) -> Text fails Stopped {
+fn model_fill(template: Str, is_place: Bool, limit: Int?, rule: Rule, item: Item) -> Text
+    fails Stopped {
   (before, opened) = template.cut('{')
   (slot, after) = (opened else return template).cut('}')
   (wanted, fallback) = slot.cut('?')
@@ -136,10 +140,12 @@ fn model_fill(template: Str, is_place: Bool, rule: Rule, item: Item) -> Text fai
   }
 
   if is_place {
+    // Every value here is ASCII, so a letter is a byte.
+    if limit is some(size) and text.size > size { text = text.first_bytes(size).trim_end() }
     text = text.replace(if text.replace(".", "").is_blank() { "." } else { "/" }, "_")
   }
 
-  before + text + model_fill(after else "", is_place, rule, item)
+  before + text + model_fill(after else "", is_place, limit, rule, item)
 }
 
 fn plain_places(steps: [Step]) -> List<Text> {
@@ -320,7 +326,8 @@ const templates: List<Text> = [
 ]
 
 const slot_values: List<Text> = [
-  " ", "INBOX", "backup ", "Red", "A_b", "a/B", "..", ". .", "a@Bills", "a@",
+  " ", "INBOX", "backup ", "Red", "A_b", "a/B", "..", ". .", "a@Bills", "a@", "Inbox 2",
+  "red  wine", "..    a",
 ]
 
 fn with_slot_values(edit rng: Rng, item: Item) -> Item {

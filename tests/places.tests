@@ -179,10 +179,10 @@ test "slashes and invisible characters count in everything but a place" {
 
 // Filled places, in which a stranger writes the value.
 
-fn plan_for_values(steps: List<Step>, a: Str, b: Str) -> Plan {
+fn plan_for_values(steps: List<Step>, a: Str, b: Str, max_slot_bytes: Int? = none) -> Plan {
   rules = [Rule { name: "r", when: :always, then: steps }]
   item = Item { id: "1", fields: [("a", a), ("b", b)] }
-  Filer.new(RuleSet { default_place: "Inbox", rules }).plan(item)
+  Filer.new(RuleSet { default_place: "Inbox", rules, max_slot_bytes }).plan(item)
 }
 
 test "no folder gets an item twice when it's filled in, and two folders both get it" (seed: u64) {
@@ -235,10 +235,14 @@ test "a slot never adds, removes or climbs a level" (seed: u64) {
     "\u{0}",
     "\u{200b}",
     "\u{a0}",
+    "\u{301}\u{302}",
   ]
+  limits: List<Int?> = [none, 4, 5]
+  limit = each(limits)
   for slots in [`{a}`, `{a}{b}`, `.{a}`, `{a}.`, `{a|domain}`, `{a|lower} `, `{a?..}`] {
     a = draw_run(edit rng, awkward) + draw_run(edit rng, awkward + invisibles)
-    plan = plan_for_values([:move_to_filled("Top/{slots}/In")], a, draw_run(edit rng, awkward))
+    plan =
+      plan_for_values([:move_to_filled("Top/{slots}/In")], a, draw_run(edit rng, awkward), limit)
     if plan.failure is not none {
       expect plan.destinations() == ["Inbox"]
     } else {

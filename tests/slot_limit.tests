@@ -2,6 +2,7 @@
 
 import filing { Branch, Decision, Filer, InvalidRules, Item, Plan, Rule, RuleSet, Step }
 import json
+import random
 
 type Fields = List<(Text, Text)>
 
@@ -106,4 +107,49 @@ test "places that are one once they're cut get the item once" {
 test "a cut place takes a plain place's spelling, even if that's longer" {
   steps: List<Step> = [:move_to_filled(`{a}`), :copy_to("Cafe\u{301}/")]
   expect plan_with(5, steps, [("a", "Café Noir")]).destinations() == ["Cafe\u{301}/"]
+}
+
+// The model cuts a list of letters, so it never has to find where one ends.
+
+// Each letter as it's given, and as it is in a place.
+const letters: List<(Text, Text)> = [
+  ("a", "a"),
+  (".", "."),
+  (".", "."),
+  (" ", " "),
+  ("\u{3000}", "\u{3000}"),
+  ("/", "_"),
+  ("\u{9f}", "_"),
+  ("e\u{200b}\u{301}", "\u{e9}"),
+  ("請", "請"),
+  ("😀", "😀"),
+  ("o\u{300}\u{323}", "\u{1ecd}\u{300}"),
+  ("\u{9df}", "\u{9af}\u{9bc}"),
+  ("x\u{301}\u{302}\u{303}", "x\u{301}\u{302}\u{303}"),
+]
+
+fn is_space(letter: Str) -> Bool { letter is " " | "\u{3000}" }
+
+fn model_name(word: [Text], limit: Int) -> Text {
+  if word.is_empty() { return "_" }
+  name = word.join("")
+  if name.size > limit or is_space(word[word.size - 1]) {
+    return model_name(word[..word.size - 1], limit)
+  }
+
+  if word.all(letter => letter == "." or is_space(letter)) { name.replace(".", "_") } else { name }
+}
+
+test "a cut agrees with the model, at every limit" (seed: u64) {
+  var rng = random.new(seed)
+  word = List.filled_by(1 + rng.below(8), _ => letters[rng.below(letters.size)])
+  first = word.find_where(letter => not is_space(letter.0)) else return
+  subject = word.map(letter => letter.0).join("")
+  whole = mail_plan(none, subject).home else ""
+  for limit in 4..=60 {
+    place = mail_plan(limit, subject).home else ""
+    expect place == "Mail/" + model_name(word[first..].map(letter => letter.1), limit)
+    expect place.size <= "Mail/".size + limit
+    if whole.size <= "Mail/".size + limit { expect place == whole }
+  }
 }
