@@ -21,6 +21,9 @@ internal fn fill(template: [Piece], target: Target, facts: Facts) -> Text fails 
     levels_of(result) == levels_of(with_x_in_slots(template))
   }
 
+  // The harm: the slots take more of a place than the limit allows them.
+  claim if succeeds and target is :place(some(limit)) { result.size <= most_bytes(template, limit) }
+
   var text = ""
   for at, piece in template {
     invariant if reads_only(template, facts.kept_fields.slots) {
@@ -31,6 +34,8 @@ internal fn fill(template: [Piece], target: Target, facts: Facts) -> Text fails 
     invariant if target is :place(_) {
       levels_of(text) == levels_of(with_x_in_slots(template[..at]))
     }
+
+    invariant if target is :place(some(limit)) { text.size <= most_bytes(template[..at], limit) }
 
     spec sample = with_x_in_slots(template[..at])
     match piece {
@@ -113,4 +118,9 @@ internal spec fn reads_only(template: [Piece], fields: Set<Text>) -> Bool {
 // The place that a harmless item would get.
 spec fn with_x_in_slots(template: [Piece]) -> [u8] {
   template.flat_map(piece => if piece is :literal(text) { text.bytes } else { "x".bytes })
+}
+
+// The size of the place if every slot is as long as the limit.
+spec fn most_bytes(template: [Piece], limit: Int) -> Int {
+  template.sum(piece => if piece is :literal(text) { text.size } else { limit })
 }

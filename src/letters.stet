@@ -115,8 +115,19 @@ fn letter_end(text: Str, start: Size) -> Size {
 
 // The longest start of the text that has only whole letters and fits. It may be empty.
 internal fn start_within(text: Str, max_bytes: Int) -> Str {
+  proved require max_bytes >= 0
+  claim result.size <= max_bytes and has_letters_at(text, result, 0)
+  claim every end in result.size + 1..=max_bytes {
+    not text.is_boundary(end) or splits_letter(text, end)
+  }
+
   var start = text.first_bytes(max_bytes)
   while splits_letter(text, start.size) {
+    invariant start.size <= max_bytes and text.starts_with(start)
+    invariant every end in start.size + 1..=max_bytes {
+      not text.is_boundary(end) or splits_letter(text, end)
+    }
+
     decreases start.size
 
     start = text.first_bytes(start.size - 1)

@@ -30,6 +30,13 @@ internal fn place_key(place: Str) -> Text {
 
 // What a slot's text comes to in a place.
 internal fn name_within(text: Str, limit: SlotLimit?) -> Text {
+  claim if text.size > 0 { is_one_name(result) }
+
+  // The harms: a name is too long for the storage, or is cut for no reason.
+  claim if limit is some(max_bytes) { result.size <= max_bytes }
+  claim result == as_folder_name(text)
+    or (limit is some(max_bytes) and as_folder_name(text).size > max_bytes)
+
   name = as_folder_name(text)
   max_bytes = limit else return name
   if name.size <= max_bytes { return name }
@@ -43,10 +50,13 @@ internal fn name_within(text: Str, limit: SlotLimit?) -> Text {
 // Makes a stranger's text safe as the name of one folder, or as a part of one.
 fn as_folder_name(text: Str) -> Text {
   claim if text.size > 0 { is_one_name(result) }
+  claim result.size <= text.size and result.char_count() == text.char_count()
 
   has_no_name = text.chars.all(c => c == '.' or c.is_space())
   var name = ""
   for c in text.chars {
+    invariant name.size + _rest.size <= text.size
+    invariant name.char_count() + _rest.char_count() == text.char_count()
     invariant every byte in name.bytes { byte is not '/' | '\\' }
     invariant (any byte in name.bytes { byte != '.' })
       or (_rest.size > 0 and (has_no_name or not _rest.chars.all(next => next == '.')))
