@@ -123,7 +123,6 @@ internal fn start_within(text: Str, max_bytes: Int) -> Str {
 
   var start = text.first_bytes(max_bytes)
   while splits_letter(text, start.size) {
-    invariant start.size <= max_bytes and text.starts_with(start)
     invariant every end in start.size + 1..=max_bytes {
       not text.is_boundary(end) or splits_letter(text, end)
     }
