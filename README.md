@@ -78,9 +78,9 @@ has the highest priority and comes before any stop.
 
 **`Filer.new` refuses** a blank or repeated rule name, a blank place, label or field name, a place
 that's spelled two ways, a NaN limit, an empty `:all_of` or `:none_of`, empty text in `:contains`,
-`:starts_with` or `:ends_with`, and a [template](#templates) with a slip. In a rule that has a
-discard anywhere in its steps, it also refuses these, at any depth of the rule's condition or of its
-branches' conditions:
+`:starts_with` or `:ends_with`, a [template](#templates) with a slip, and a
+[`max_slot_bytes`](#a-limit-on-slots) under 4. In a rule that has a discard anywhere in its steps,
+it also refuses these, at any depth of the rule's condition or of its branches' conditions:
 - a `:none_of` with no `:always`, `:has_label` or `:field` inside it, such as the empty allow list
   `:none_of([:any_of([])])`
 - a pattern that's one or more stars and nothing else, such as an empty search box's `**`
@@ -165,8 +165,9 @@ The cause is `:missing_value` or `:missing_part`, with the field of the first su
 
 **In a place,** each `/`, `\` and control character in a slot's text becomes "_", and if that text is
 only dots and whitespace, each dot does. That goes for fallbacks too, and not for labels. Nothing
-else is replaced or shortened, so your storage may still refuse a name. Start a template with a
-folder of your own, since `{client}` alone lets a stranger name any top folder.
+else is replaced, and nothing is shortened unless you set a [limit](#a-limit-on-slots), so your
+storage may still refuse a name. Start a template with a folder of your own, since `{client}` alone
+lets a stranger name any top folder.
 
 A filled place that's another spelling of the default place, or of a place in any plain move or copy
 of the rule set, takes that spelling. Otherwise it takes the spelling of the first filled place in
@@ -180,6 +181,38 @@ case.
 blank field name, an unknown part, or a fallback that's empty once cleaned. The mistake is
 `:bad_template`, with the template and its `TemplateSlip`. Templates aren't checked against other
 places for two spellings.
+
+### A limit on slots
+If your storage refuses long names, set `max_slot_bytes`. By default there's no limit.
+```stet
+import local/filing { Filer, Item, Rule, RuleSet }
+
+fn main() {
+  rule = Rule { name: "file", when: :always, then: [:move_to_filled(`Mail/{subject}`)] }
+  filer = Filer.new(RuleSet { default_place: "Inbox", rules: [rule], max_slot_bytes: 10 })
+  for subject in ["Invoice 88", "Invoice 889", "Quarterly report", "請求書の送付"] {
+    plan = filer.plan(Item { id: "m1", fields: [("Subject", subject)] })
+    for decision in plan.decisions { Console.print("{decision}") }
+  }
+}
+```
+```text
+move to Mail/Invoice 88 (rule "file"): planned
+move to Mail/Invoice 88 (rule "file"): planned
+move to Mail/Quarterly (rule "file"): planned
+move to Mail/請求書 (rule "file"): planned
+```
+It's saved as `"max_slot_bytes": 10`, and saved rules that lack it have no limit. `Filer.new`
+refuses one under 4, with `:slot_limit_too_small`.
+
+In a place, a slot's text that would take more bytes of UTF-8 than the limit is cut to its longest
+start that fits, and then loses any whitespace at its end. That goes for a value, a part or a
+fallback. A letter is never parted from its accents, so if the first letter has too many to fit, the
+slot gives "_". Labels, plain places and the text around slots are never cut.
+
+- **The limit counts a slot, and not a whole name.** `{client} - {subject}` can take twice the limit
+  and three bytes more, so leave room. A place may also take a longer spelling, as described above.
+- **Items with different long subjects may share a folder,** as the two invoices do here.
 
 ## Plans and previews
 | In a `Plan` | What it is |
@@ -210,7 +243,10 @@ For every rule set and item:
   its fallback. A filled place takes its spelling as described above.
 - A place is filled in with just the levels that it would have with "x" in each slot, between `/` or
   `\`, and the same ones among them are empty or only dots. That a slot's text is never just
-  whitespace or invisible characters is only tested.
+  whitespace or invisible characters is only tested, and so are dots among whitespace.
+- No slot fills in more bytes of a place than `max_slot_bytes`, and a slot's text that fits isn't
+  cut. That's before the place takes another spelling. The search for the longest start of whole
+  letters is proved too, but the rest of what a cut leaves is only tested.
 - An item stays in the default place unless a planned action moves or discards it. Each copy and
   label comes from a planned action too, and each planned action shows in the plan's result.
 - `:contains`, `:starts_with` and `:ends_with` never find a letter without its accents.
@@ -232,15 +268,15 @@ helpers, so what these do is only tested: which names are blank or the same (`un
 `unicode.name_key`), which places are blank or spellings of one (`is_blank_place` and `place_key`),
 how text ignores case and encoding (`fold`), which marks are accents (`splits_letter`), what counts
 as a number (`to_number`), what a pattern matches (`letters.matches`), how a template is read
-(`parse_template`), how a value is cleaned (`cleaned`), what a part gives (`part_of`), and just which
-characters become "_" (`as_folder_name`).
+(`parse_template`), how a value is cleaned (`cleaned`), what a part gives (`part_of`), just which
+characters become "_" (`as_folder_name`), and just what a cut leaves (`name_within`).
 
 **Also only tested:** which rule and mistake a refusal names, the default priority and precedence,
 the order of a plan's copies and labels and of a preview's lists, the JSON format, its refusal of
 unknown members and its limit of 256 levels, and some of the wording of messages. Whole plans and
-previews are compared with a separate plain model too, on random rules, and so are searches and
-patterns, on random accented words, places, on random spellings of folders, and which templates are
-refused, on every short mix of their punctuation.
+previews are compared with a separate plain model too, on random rules, and so are searches,
+patterns and cuts, on random accented words, places, on random spellings of folders, and which
+templates are refused, on every short mix of their punctuation.
 
 **Checked at run time,** and would panic: assertions that a clash has a winner and that an accepted
 template can be read, and the stack, for rules nested far beyond the 10,000 levels that are tested.
