@@ -236,17 +236,8 @@ For every rule set and item:
 - Rules run in your order, with your names, priorities and steps. A condition looks at the item's
   own fields and labels and at the labels added before it, only the first branch that holds runs,
   and nothing runs after a stop or a failure. Planning always ends.
-- A plan has one decision for each action that's reached, in order, under its rule's name. That
-  action is written in that rule, or is what one of its templates gives for the item, perhaps in
-  another spelling of the place.
-- A slot gives its field's first value that isn't empty once cleaned, or that value's part, or else
-  its fallback. A filled place takes its spelling as described above.
-- A place is filled in with just the levels that it would have with "x" in each slot, between `/` or
-  `\`, and the same ones among them are empty or only dots. That a slot's text is never just
-  whitespace or invisible characters is only tested, and so are dots among whitespace.
-- No slot fills in more bytes of a place than `max_slot_bytes`, and a slot's text that fits isn't
-  cut. That's before the place takes another spelling. The search for the longest start of whole
-  letters is proved too, but the rest of what a cut leaves is only tested.
+- A plan has one decision for each action that's reached, in order, under its rule's name. It has
+  no action that the rule didn't ask for, by a plain step or by a template.
 - An item stays in the default place unless a planned action moves or discards it. Each copy and
   label comes from a planned action too, and each planned action shows in the plan's result.
 - `:contains`, `:starts_with` and `:ends_with` never find a letter without its accents.
@@ -262,21 +253,38 @@ For every rule set and item:
   destinations, and nowhere else. `discarded()` and `failed()` have just the items that they should.
 - Whatever `to_json` writes, `from_json` reads back as the same rule set.
 
+And for every template:
+
+- A slot gives its field's first value that isn't empty once cleaned, or that value's part, or else
+  its fallback.
+- A slot never adds, removes or climbs a level of folders: in a place, its text has no `/` or `\`,
+  and is never empty or only dots. It's only tested that the text is never just whitespace,
+  invisible characters, or dots among whitespace.
+- No slot fills in more bytes of a place than `max_slot_bytes`, and a slot's text that fits isn't
+  cut. What a cut keeps is only tested: that it's the longest start that fits, with no letter parted
+  from its accents and no whitespace at its end.
+- A filled place then takes its spelling as described under [Templates](#templates). The rules on
+  levels and bytes are proved of the place before that, and the spelling that it takes may be longer
+  or have extra slashes.
+
 **Where the proofs stop.** They're about calls that return, so not those that run out of memory or
-stack, and they assume the claims of Stet's own libraries. The code and its definition share some
-helpers, so what these do is only tested: which names are blank or the same (`unicode.trim` and
-`unicode.name_key`), which places are blank or spellings of one (`is_blank_place` and `place_key`),
-how text ignores case and encoding (`fold`), which marks are accents (`splits_letter`), what counts
-as a number (`to_number`), what a pattern matches (`letters.matches`), how a template is read
-(`parse_template`), how a value is cleaned (`cleaned`), what a part gives (`part_of`), just which
-characters become "_" (`as_folder_name`), and just what a cut leaves (`name_within`).
+stack, and they assume the claims of Stet's own libraries. They also take some helpers on trust,
+since the code and src/meaning.stet share them. So these are only tested:
+- which names are blank or the same (`unicode.trim` and `unicode.name_key`)
+- which places are blank, or are spellings of one (`is_blank_place` and `place_key`)
+- how text ignores case and encoding (`fold`), and which marks are accents (`splits_letter`)
+- what counts as a number (`to_number`), and what a pattern matches (`letters.matches`)
+- how a template is read (`parse_template`), how a value is cleaned (`cleaned`), and what a part
+  gives (`part_of`)
+- which characters become "_" in a place, such as control characters (`as_folder_name`)
 
 **Also only tested:** which rule and mistake a refusal names, the default priority and precedence,
 the order of a plan's copies and labels and of a preview's lists, the JSON format, its refusal of
-unknown members and its limit of 256 levels, and some of the wording of messages. Whole plans and
-previews are compared with a separate plain model too, on random rules, and so are searches,
-patterns and cuts, on random accented words, places, on random spellings of folders, and which
-templates are refused, on every short mix of their punctuation.
+unknown members and its limit of 256 levels, and some of the wording of messages.
+
+**Tests also compare the code with separate, plain models.** They try plans and previews on random
+rules, searches, patterns and cuts on random accented words, and places on random spellings. They
+check which templates are refused on every short mix of template punctuation.
 
 **Checked at run time,** and would panic: assertions that a clash has a winner and that an accepted
 template can be read, and the stack, for rules nested far beyond the 10,000 levels that are tested.
