@@ -3,7 +3,7 @@
 import unicode
 import ./letters
 import ./meaning {
-  Seen, answer_of, field_answer, first_value, folded, is_match, is_untestable, key_of,
+  Seen, answer_of, field_answer, first_value, folded, is_match, is_untestable, key_of, key_of_label,
 }
 import ./templates { SlotText, cleaned }
 
@@ -267,7 +267,7 @@ internal spec fn Condition.stands_for(self, written: Condition, fields: Set<Text
     :all_of(given) => self is :all_of(parts) and parts_stand_for(parts, given, fields)
     :any_of(given) => self is :any_of(parts) and parts_stand_for(parts, given, fields)
     :none_of(given) => self is :none_of(parts) and parts_stand_for(parts, given, fields)
-    :has_label(label) => self is :has_label(key) and key == key_of(label)
+    :has_label(label) => self is :has_label(key) and key == key_of_label(label)
     :field(name, given) => self is :field(key, field_test)
       and key == key_of(name)
       and fields.has(key)

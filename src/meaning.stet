@@ -5,6 +5,7 @@ import unicode
 import ./conditions { Condition, FieldTest, Item, fold, to_number }
 import ./filling { Target, part_of }
 import ./letters { matches, splits_letter }
+import ./names { without_invisible }
 import ./places { SlotLimit, name_within }
 import ./precedence { Action, Request }
 import ./rules { Branch, Cause, Failure, Rule, Step }
@@ -233,7 +234,7 @@ internal spec fn first_value(item: Item, key: Text, count: Int) -> SlotText? {
   if key_of(last.0) == key { clean_text(last.1) } else { none }
 }
 
-// What a condition looks at: an item, and the `unicode.name_key` of each label added so far.
+// What a condition looks at: an item, and the `key_of_label` of each label added so far.
 internal spec data Seen { item: Item, added_keys: List<Text> = [] }
 
 internal type Answer = yes | no | not_a_number(Text)
@@ -243,11 +244,11 @@ internal spec fn answer_of(is_yes: Bool) -> Answer {
 }
 
 internal spec fn Seen.has_label(self, key: Text) -> Bool {
-  @added_keys.has(key) or any label in @item.labels { key_of(label) == key }
+  @added_keys.has(key) or any label in @item.labels { key_of_label(label) == key }
 }
 
 internal spec fn Seen.with_label(self, label: Text) -> Seen {
-  Seen { item: @item, added_keys: @added_keys + [key_of(label)] }
+  Seen { item: @item, added_keys: @added_keys + [key_of_label(label)] }
 }
 
 internal spec fn Seen.answer(self, condition: Condition) -> Answer {
@@ -256,7 +257,7 @@ internal spec fn Seen.answer(self, condition: Condition) -> Answer {
     :all_of(parts) => opposite(@is_any(:no, parts, 0))
     :any_of(parts) => @is_any(:yes, parts, 0)
     :none_of(parts) => opposite(@is_any(:yes, parts, 0))
-    :has_label(wanted) => answer_of(@has_label(key_of(wanted)))
+    :has_label(wanted) => answer_of(@has_label(key_of_label(wanted)))
     :field(name, field_test) => field_answer(@item, key_of(name), field_test)
   }
 }
@@ -320,6 +321,11 @@ internal spec fn has_letters_at(value: Str, text: Str, at: Int) -> Bool {
 
 internal spec fn key_of(name: Text) -> Text {
   if unicode.name_key(name) returns _ { unicode.name_key(name) } else { name }
+}
+
+// Labels that differ only in invisible characters are one label.
+internal spec fn key_of_label(label: Text) -> Text {
+  if without_invisible(label) returns _ { key_of(without_invisible(label)) } else { label }
 }
 
 internal spec fn folded(text: Text) -> Text {

@@ -2,6 +2,7 @@
 
 import unicode
 import ./letters { start_within }
+import ./names { is_invisible }
 
 // The most bytes that one character takes.
 internal const min_slot_limit = 4
@@ -68,10 +69,6 @@ fn as_folder_name(text: Str) -> Text {
   }
 
   name
-}
-
-internal fn is_invisible(c: Char) -> Bool {
-  c is '\u{ad}' | '\u{200b}'..='\u{200f}' | '\u{2060}' | '\u{feff}'
 }
 
 // These definitions say what a place's levels are, for the claims.

@@ -2,7 +2,7 @@
 
 import unicode
 import ./conditions { Facts }
-import ./meaning { Seen, key_of }
+import ./meaning { Seen, key_of_label }
 import ./precedence { Action, Precedence, Request }
 import ./rules { Failure }
 
@@ -83,7 +83,7 @@ internal fn reconcile(
   var copies = Additions {}, labels = Additions {}, decisions = List<Decision>()
   for at, request in requests {
     invariant every place, _ in copies.rule_by_key { copies.names.has(place) }
-    invariant every label in labels.names { labels.rule_by_key.has(key_of(label)) }
+    invariant every label in labels.names { labels.rule_by_key.has(key_of_label(label)) }
     invariant are_new_labels(labels.names, facts.seen)
     invariant every place: Text {
       home == place or copies.rule_by_key.get(place) == first_to_ask(requests, at, :copy_to(place))
@@ -185,7 +185,7 @@ internal spec fn Plan.repeats_no_label(self, arrived: Seen) -> Bool {
 
 spec fn are_new_labels(labels: [Text], arrived: Seen) -> Bool {
   every i, label in labels {
-    not arrived.has_label(key_of(label)) and every j in 0..i { key_of(labels[j]) != key_of(label) }
+    not arrived.has_label(key_of_label(label)) and every j in 0..i { key_of_label(labels[j]) != key_of_label(label) }
   }
 }
 
@@ -229,8 +229,8 @@ spec fn is_true_outcome(
     (:copy_to(place), none) if home == place => outcome is :already_so
     (:copy_to(place), _) => is_first_or_merged(outcome, requests, at, :copy_to(place))
     (:label(_), some(won)) if is_lost => outcome == :nothing_to_label(won.rule)
-    (:label(label), _) if arrived.has_label(key_of(label)) => outcome is :already_so
-    (:label(label), _) => is_first_or_merged(outcome, requests, at, :label(key_of(label)))
+    (:label(label), _) if arrived.has_label(key_of_label(label)) => outcome is :already_so
+    (:label(label), _) => is_first_or_merged(outcome, requests, at, :label(key_of_label(label)))
   }
 }
 
@@ -252,7 +252,7 @@ spec fn first_to_ask(requests: [Request], count: Int, effect: Action) -> Text? {
 
 // Two spellings of a label have one effect.
 spec fn effect_of(action: Action) -> Action {
-  if action is :label(label) { :label(key_of(label)) } else { action }
+  if action is :label(label) { :label(key_of_label(label)) } else { action }
 }
 
 pub spec fn Plan.does_what_is_planned(self) -> Bool {

@@ -1,7 +1,7 @@
 // Reads templates such as "Clients/{client}/{date|year?Undated}".
 
 import unicode
-import ./places { is_invisible }
+import ./names { without_invisible }
 
 internal type Template = List<Piece>
 
@@ -88,13 +88,6 @@ fn parse_slot(inside: Str) -> Slot fails TemplateSlip {
 
 // Returns a value or a fallback as a slot takes it, or none if nothing is left of it.
 internal fn cleaned(value: Str) -> SlotText? {
-  // Invisible characters go first, since one could hide whitespace at an end, or part a letter from
-  // its accent.
-  var visible = ""
-  for c in value.chars {
-    if not is_invisible(c) { visible.push_char(c) }
-  }
-
-  text = unicode.nfc(unicode.trim(visible))
+  text = unicode.nfc(unicode.trim(without_invisible(value)))
   if text.is_empty() { none } else { text }
 }

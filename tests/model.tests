@@ -171,8 +171,8 @@ fn model_holds(condition: Condition, rule: Rule, item: Item, asked: [Asked]) -> 
     :any_of(parts) => model_holds(parts[0], rule, item, asked)
       or model_holds(:any_of(copy parts[1..]), rule, item, asked)
     :none_of(parts) => not model_holds(:any_of(parts), rule, item, asked)
-    :has_label(label) =>
-      item.labels.any(one => same(one, label)) or asked.any(one => adds_label(one.action, label))
+    :has_label(label) => item.labels.any(one => same_label(one, label))
+      or asked.any(one => adds_label(one.action, label))
     :field(name, field_test) => {
       values = item.fields.filter(field => same(field.0, name)).map(field => field.1.lower_ascii())
       is_numeric = field_test is :below(_) | :at_most(_) | :at_least(_) | :above(_)
@@ -230,7 +230,7 @@ fn model_reconcile(asked: [Asked], precedence: Precedence, item: Item) -> ModelP
       (:copy_to(place), some(best)) if best.action == :move_to(place) => :merged(best.rule)
       (:label(_), some(best)) if best.action is :discard and not has_copy =>
         :nothing_to_label(best.rule)
-      (:label(label), _) if item.labels.any(one => same(one, label)) => :already_so
+      (:label(label), _) if item.labels.any(one => same_label(one, label)) => :already_so
       else => if asked[..at].first_where(one => repeats(this.action, one.action)) is some(first) {
         :merged(first.rule)
       } else {
@@ -247,13 +247,21 @@ fn model_reconcile(asked: [Asked], precedence: Precedence, item: Item) -> ModelP
 }
 
 fn same(a: Str, b: Str) -> Bool { a.lower_ascii() == b.lower_ascii() }
-fn adds_label(action: Action, label: Str) -> Bool { action is :label(added) and same(added, label) }
+fn same_label(a: Str, b: Str) -> Bool { same(as_seen(a), as_seen(b)) }
+
+// Every character in these labels that isn't ASCII is an invisible one.
+fn as_seen(label: Str) -> Text { label.bytes.filter(byte => byte < 128).utf8_lossy().trim() }
+
+fn adds_label(action: Action, label: Str) -> Bool {
+  action is :label(added) and same_label(added, label)
+}
+
 fn repeats(a: Action, b: Action) -> Bool { a == b or (a is :label(label) and adds_label(b, label)) }
 
 // Drawing rules and items.
 
 const places: List<Text> = ["Inbox", "Bills", "Backup"]
-const labels: List<Text> = ["red", "RED", "green", "blue"]
+const labels: List<Text> = ["red", "RED", "green", "blue", "r\u{200d}ed", "\u{feff} blue\u{ad}"]
 const field_names: List<Text> = ["from", "From", "size"]
 const field_values: List<Text> = ["1", "2", "3", "12", "21", "a", "A1", "1a"]
 
