@@ -24,6 +24,7 @@
 12. One item never changes another's plan.
 13. No slot fills in more bytes of a place than my limit.
 14. A slot's text that fits isn't cut.
+15. Invisible characters never hide a label, or get it added twice.
 
 ## Other rules that a user would notice
 - A discard doesn't cancel copies, whatever its priority. To prevent them, discard and stop in an

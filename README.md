@@ -54,6 +54,9 @@ Rules run in order. Each has a name of its own, a condition (`when`), steps (`th
   whose pattern has `*`, `?` and `\` to escape. Text, labels and field names ignore case.
 - Case follows no one language's rules. "STRASSE" and "Straße" are different values, though they're
   one label or field name, and two spellings of one place.
+- Labels that differ only in the invisible characters listed below are one label, in a condition and
+  when they're added. Those are dropped before case, accents and whitespace at the ends are
+  compared. A plain label is still added as you wrote it.
 - A test on a number is `:below`, `:at_most`, `:at_least` or `:above`. The rule fails if the field
   has a value that isn't a number. Numbers of over 15 digits are rounded, so test a long id by
   `:equals`.

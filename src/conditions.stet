@@ -5,6 +5,7 @@ import ./letters
 import ./meaning {
   Seen, answer_of, field_answer, first_value, folded, is_match, is_untestable, key_of, key_of_label,
 }
+import ./names { label_key }
 import ./templates { SlotText, cleaned }
 
 // A message, an upload, a task or anything else that gets filed.
@@ -43,7 +44,8 @@ internal data NotANumber { field: Text }
 // The fields that conditions test and those that slots read, by their `unicode.name_key`.
 internal data UsedFields { tested: Set<Text> = Set(), slots: Set<Text> = Set() }
 
-// An item as conditions and slots see it. Labels and fields go by their `unicode.name_key`.
+// An item as conditions and slots see it. Labels go by their `label_key`, and fields by their
+// `unicode.name_key`.
 internal type Facts {
   values: Map<Text, List<Text>>,
   internal readonly slot_values: Map<Text, SlotText>,
@@ -81,7 +83,7 @@ internal fn Facts.of(item: Item, used: UsedFields) -> Facts {
   Facts {
     values,
     slot_values,
-    labels: Set.of(item.labels.map(label => unicode.name_key(label))),
+    labels: Set.of(item.labels.map(label => label_key(label))),
     seen: proof_only(Seen { item }),
     kept_fields: proof_only(used),
   }
@@ -91,7 +93,7 @@ internal fn Facts.add_label(edit self, label: Text) {
   claim @seen == (old @seen).with_label(label)
   claim identical(@kept_fields, old @kept_fields)
 
-  @labels.add(unicode.name_key(label))
+  @labels.add(label_key(label))
   @seen = proof_only(@seen.with_label(label))
 }
 
@@ -114,7 +116,7 @@ internal fn Condition.prepared(self, edit tested_fields: Set<Text>) -> Condition
     :all_of(parts) => :all_of(prepared_parts(parts, edit tested_fields))
     :any_of(parts) => :any_of(prepared_parts(parts, edit tested_fields))
     :none_of(parts) => :none_of(prepared_parts(parts, edit tested_fields))
-    :has_label(label) => :has_label(unicode.name_key(label))
+    :has_label(label) => :has_label(label_key(label))
     :field(name, field_test) => {
       key = unicode.name_key(name)
       tested_fields.add(key)

@@ -325,7 +325,8 @@ internal spec fn key_of(name: Text) -> Text {
 
 // Labels that differ only in invisible characters are one label.
 internal spec fn key_of_label(label: Text) -> Text {
-  if without_invisible(label) returns _ { key_of(without_invisible(label)) } else { label }
+  opaque
+  if without_invisible(label) returns _ { key_of(without_invisible(label)) } else { key_of(label) }
 }
 
 internal spec fn folded(text: Text) -> Text {

@@ -1,8 +1,8 @@
 // Reconciles all that the rules asked for into one plan. Only this module can make a Plan.
 
-import unicode
 import ./conditions { Facts }
 import ./meaning { Seen, key_of_label }
+import ./names { label_key }
 import ./precedence { Action, Precedence, Request }
 import ./rules { Failure }
 
@@ -106,7 +106,7 @@ internal fn reconcile(
       :copy_to(_) => if home_rule is some(rule) { :merged(rule) } else { :already_so }
       :label(_) if lands_nowhere and home_rule is some(rule) => :nothing_to_label(rule)
       :label(label) => {
-        key = unicode.name_key(label)
+        key = label_key(label)
         if facts.labels.has(key) { :already_so } else { labels.add(key, label, request.rule) }
       }
     }
@@ -185,7 +185,8 @@ internal spec fn Plan.repeats_no_label(self, arrived: Seen) -> Bool {
 
 spec fn are_new_labels(labels: [Text], arrived: Seen) -> Bool {
   every i, label in labels {
-    not arrived.has_label(key_of_label(label)) and every j in 0..i { key_of_label(labels[j]) != key_of_label(label) }
+    not arrived.has_label(key_of_label(label))
+      and every j in 0..i { key_of_label(labels[j]) != key_of_label(label) }
   }
 }
 

@@ -165,7 +165,7 @@ test "whitespace beside a slash counts, unless it's at an end" {
   expect move_and_copy(first, second).destinations() == [first, second]
 }
 
-test "slashes and invisible characters count in everything but a place" {
+test "slashes and invisible characters count in a field's name and in a value" {
   mark = each(["/"] + invisibles)
   plan = plan_with([
     Rule { name: mark, when: :always, then: [:label("a"), :label("a{mark}"), :label(mark)] },
@@ -174,7 +174,8 @@ test "slashes and invisible characters count in everything but a place" {
     Rule { name: "only", when: :field(mark, :exists), then: [:discard] },
   ])
 
-  expect plan.home == "Inbox" and plan.labels == ["a", "a{mark}", mark]
+  expect plan.home == "Inbox"
+    and plan.labels == if mark == "/" { ["a", "a/", "/"] } else { ["a", mark] }
 }
 
 // Filled places, in which a stranger writes the value.
