@@ -314,12 +314,24 @@ spec fn is_sound(condition: Condition) -> Bool {
     :always => true
     :any_of(parts) => every part in parts { is_sound(part) }
     :all_of(parts) | :none_of(parts) => parts.size > 0 and every part in parts { is_sound(part) }
-    :has_label(name) | :field(name, :exists | :equals(_) | :matches(_)) => has_text(name)
+    :has_label(name) | :field(name, :exists | :equals(_)) => has_text(name)
+    :field(name, :matches(pattern)) => has_text(name) and escapes_only_specials(pattern)
     :field(name, :contains(text) | :starts_with(text) | :ends_with(text)) =>
       has_text(name) and text != ""
     :field(name, :below(limit) | :at_most(limit) | :at_least(limit) | :above(limit)) =>
       has_text(name) and not limit.is_nan()
   }
+}
+
+// A backslash escapes only a character that needs it, and never the pattern's end.
+spec fn escapes_only_specials(pattern: [u8]) -> Bool {
+  every at in 0..=pattern.size {
+    if is_escaped(pattern, at) { at < pattern.size and pattern[at] is '*' | '?' | '\\' }
+  }
+}
+
+spec fn is_escaped(pattern: [u8], at: Int) -> Bool {
+  0 < at <= pattern.size and pattern[at - 1] == '\\' and not is_escaped(pattern, at - 1)
 }
 
 spec fn discards_by_slip(rule: Rule) -> Bool {

@@ -35,3 +35,15 @@ test "two backslashes are a real one, and one makes a real star or question mark
   expect matches(`\*\?\\`, `*?\`)
   expect matches(`C:\*`, "C:*") and not matches(`C:\*`, `C:\x`)
 }
+
+test "every short pattern is accepted just when it has no backslash but those of its escapes" {
+  tokens: List<Text> = [`\`, "*", "?", "a", "\u{301}"]
+  var patterns: List<Text> = [""]
+  for _ in 0..5 {
+    patterns = patterns.flat_map(pattern => tokens.map(token => pattern + token))
+    for pattern in patterns {
+      rest = pattern.replace(`\\`, "x").replace(`\*`, "x").replace(`\?`, "x")
+      expect (refusal_of(protecting(pattern)) is none) == not rest.has('\\')
+    }
+  }
+}
