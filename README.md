@@ -52,6 +52,9 @@ Rules run in order. Each has a name of its own, a condition (`when`), steps (`th
 
 - A test on text is `:exists`, `:equals`, `:contains`, `:starts_with`, `:ends_with` or `:matches`,
   whose pattern has `*`, `?` and `\` to escape. Text, labels and field names ignore case.
+- In a pattern, a backslash may only escape `*`, `?` or another backslash. So write a Windows folder
+  as `C:\\Users\\*`, in backticks in Stet, and with each backslash doubled again in JSON. Take care:
+  `C:\*` is accepted, and means "C:" and a real star.
 - Case follows no one language's rules. "STRASSE" and "Straße" are different values, though they're
   one label or field name, and two spellings of one place.
 - Labels that differ only in the invisible characters listed below are one label, in a condition and
@@ -81,9 +84,10 @@ has the highest priority and comes before any stop.
 
 **`Filer.new` refuses** a blank or repeated rule name, a blank place, label or field name, a place
 that's spelled two ways, a NaN limit, an empty `:all_of` or `:none_of`, empty text in `:contains`,
-`:starts_with` or `:ends_with`, a [template](#templates) with a slip, and a
-[`max_slot_bytes`](#a-limit-on-slots) under 4. In a rule that has a discard anywhere in its steps,
-it also refuses these, at any depth of the rule's condition or of its branches' conditions:
+`:starts_with` or `:ends_with`, a pattern with a backslash that doesn't escape `*`, `?` or a
+backslash, a [template](#templates) with a slip, and a [`max_slot_bytes`](#a-limit-on-slots) under 4.
+In a rule that has a discard anywhere in its steps, it also refuses these, at any depth of the
+rule's condition or of its branches' conditions:
 - a `:none_of` with no `:always`, `:has_label` or `:field` inside it, such as the empty allow list
   `:none_of([:any_of([])])`
 - a pattern that's one or more stars and nothing else, such as an empty search box's `**`

@@ -32,6 +32,8 @@ pub type Mistake =
   // deliveries.
   | place_spelled_two_ways(Text, Text)
   | bad_template(Text, TemplateSlip)
+  // The pattern, such as C:\Users\*, would never match the path that it seems to name.
+  | stray_backslash(Text)
 
 InvalidRules is Shown {
   fn text(self) -> Text {
@@ -60,6 +62,9 @@ fn describe(mistake: Mistake) -> Text {
       "has a discard, and a pattern of only stars, which every value would pass"
     :place_spelled_two_ways(first, second) => "spells the place \"{first}\" as \"{second}\""
     :bad_template(template, slip) => "has {slip} in the template \"{template}\""
+    :stray_backslash(pattern) =>
+      "has a backslash that escapes nothing in the pattern \"{pattern}\". "
+        + "Write two backslashes for a real one"
   }
 }
 
@@ -204,7 +209,8 @@ fn validate_condition(condition: Condition) fails Mistake {
 
 fn validate_field_test(field_test: FieldTest) fails Mistake {
   match field_test {
-    :exists | :equals(_) | :matches(_) => {}
+    :exists | :equals(_) => {}
+    :matches(pattern) => if has_stray_backslash(pattern) { fail :stray_backslash(pattern) }
     :contains(text) | :starts_with(text) | :ends_with(text) => if text.is_empty() {
       fail :empty_search_text
     }
@@ -212,6 +218,20 @@ fn validate_field_test(field_test: FieldTest) fails Mistake {
       fail :limit_is_nan
     }
   }
+}
+
+fn has_stray_backslash(pattern: Str) -> Bool {
+  claim result == not escapes_only_specials(pattern)
+
+  var is_in_escape = false
+  for at, byte in pattern.bytes {
+    invariant is_in_escape == is_escaped(pattern, at)
+
+    if is_in_escape and byte is not '*' | '?' | '\\' { return true }
+    is_in_escape = byte == '\\' and not is_in_escape
+  }
+
+  is_in_escape
 }
 
 fn has_discard(steps: [Step]) -> Bool {

@@ -120,6 +120,7 @@ test "a slip in a condition is refused wherever it is" {
     (:field("f", :contains("")), :empty_search_text),
     (:field("f", :starts_with("")), :empty_search_text),
     (:field("f", :ends_with("")), :empty_search_text),
+    (:field("f", :matches(`a\b`)), :stray_backslash(`a\b`)),
     (:field("f", :below(nan)), :limit_is_nan),
     (:field("f", :at_most(nan)), :limit_is_nan),
     (:field("f", :at_least(nan)), :limit_is_nan),

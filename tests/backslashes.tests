@@ -18,10 +18,11 @@ fn matches(pattern: Str, path: Str) -> Bool {
 }
 
 test "a backslash that escapes nothing is refused, even in a rule that only labels" {
-  rule = protecting(each(`C:\Users\*`, `a\`, `a\\\b`))
+  pattern = each(`C:\Users\*`, `a\`, `a\\\b`)
+  rule = protecting(pattern)
   branch = Branch { when: Condition.any_of([:always, rule.when]), then: [:label("a")] }
   labeling = Rule { name: "r", when: :always, then: [:first_match([branch])] }
-  expect refusal_of(each(rule, labeling)) is some(:in_rule(0, "r", _))
+  expect refusal_of(each(rule, labeling)) == :in_rule(0, "r", :stray_backslash(pattern))
 }
 
 test "the refusal quotes the pattern, and says how to write a real backslash" {

@@ -68,7 +68,12 @@ test "a discard by a pattern is refused just when no value could escape it" {
   pieces: List<Text> = ["", "*", "?", `\`, "a", " ", "\u{200b}", "＊"]
   when = Condition.field("from", :matches("{each(pieces)}{each(pieces)}{each(pieces)}"))
   mover = Rule { name: "mover", when, then: [:move_to("Found")] }
-  catches_all = ["", "x"].all(sender => plan_with([mover], sender).home == "Found")
+  catches_all = ["", "x"].all(sender => plan_with([mover], sender).home == "Found") catch refusal {
+    expect refusal is :in_rule(0, "mover", :stray_backslash(_))
+    expect plan_with([strangers(when)]) fails :in_rule(0, "strangers", :stray_backslash(_))
+    return
+  }
+
   expect is_refused(strangers(when)) == catches_all
 }
 

@@ -58,7 +58,7 @@ fn spell_pattern(edit rng: Rng, pieces: [Piece]) -> Text {
       :any_letter => pattern.add("?")
       :letter(row) => {
         letter = spell(edit rng, [row])
-        if `*?\`.contains(letter) or rng.below(4) == 0 { pattern.add(`\`) }
+        if `*?\`.contains(letter) { pattern.add(`\`) }
         pattern.add(letter)
       }
     }
