@@ -1,6 +1,7 @@
 // Which domain a slot reads from a value, as a user sees it.
 
 import filing { Failure, Filer, Item, Plan, Rule, RuleSet }
+import random { Rng }
 
 fn plan_for(template: Str, sender: Str) -> Plan {
   rules = [Rule { name: "r", when: :always, then: [:move_to_filled(template)] }]
@@ -37,4 +38,65 @@ test "a value with two domains, or with none in its last brackets, lacks the par
   plan = plan_for(`From/{from|domain}`, sender)
   expect plan.home == "Inbox"
     and plan.failure == Failure { rule: "r", cause: :missing_part("from") }
+}
+
+// The model starts from the domains and writes a value around them, so it never has to read one.
+
+// The spellings in a row are one domain, which a slot gives as the first.
+const domains: List<List<Text>> = [
+  ["x.com", "X.COM", "x.\u{200b}com"],
+  ["x.com."],
+  ["x.com.evil.test"],
+  ["[10.0.0.1]:25"],
+  ["\u{1f0}\u{fc}.example", "J\u{30c}U\u{308}.example"],
+  ["οδος", "ΟΔΟΣ"],
+]
+
+// What may follow a domain, in a value that's read whole or within its last angle brackets.
+const endings: List<Text> = [
+  " ",
+  "\t",
+  "\u{a0}",
+  "\u{3000}",
+  "@ ",
+  ">x",
+  "(",
+  ")",
+  ",",
+  ";",
+  `"`,
+  " (Ann @ Work) ",
+]
+
+fn draw(edit rng: Rng, choices: [Text]) -> Text { choices[rng.below(choices.size)] }
+
+// Two rows that are next to each other, so that the domains are alike and often the same.
+fn draw_rows(edit rng: Rng, first_row: Int) -> List<Int> {
+  List.filled_by(rng.below(4), _ => (first_row + rng.below(2)) % domains.size)
+}
+
+fn write_addresses(edit rng: Rng, rows: [Int], ending_choices: [Text]) -> Text {
+  var text = ""
+  for at, row in rows {
+    text.add(draw(edit rng, ["@", "ann@", "ann@@"]) + draw(edit rng, domains[row]))
+    if at < rows.size - 1 or rng.below(2) == 0 { text.add(draw(edit rng, ending_choices)) }
+  }
+
+  text
+}
+
+test "a domain is used just when all the addresses that are read have it" (seed: u64) {
+  var rng = random.new(seed)
+  for first_row in 0..domains.size {
+    rows = draw_rows(edit rng, first_row)
+    is_agreed = rows.size > 0 and rows.all(row => row == rows[0])
+    expected = if is_agreed { "From/{domains[rows[0]][0]}" } else { "From/unknown" }
+    whole = write_addresses(edit rng, rows, endings + ["<"])
+    expect home_for(whole) == expected
+
+    unread = write_addresses(edit rng, draw_rows(edit rng, first_row), endings + ["<", ">"])
+    bracketed = write_addresses(edit rng, rows, endings)
+    expect home_for("{unread}<{bracketed}>{draw(edit rng, ["", " \u{200b}"])}") == expected
+    expect home_for("{bracketed}>") == expected
+  }
 }

@@ -130,7 +130,7 @@ fn model_fill(template: Str, is_place: Bool, limit: Int?, rule: Rule, item: Item
   var text: Text = match part {
     none => value
     some("lower") => value.lower_ascii()
-    some(_) => (value.cut_last('@').1 else "").lower_ascii()
+    some(_) => model_domain(value.lower_ascii())
   }
 
   if text == "" {
@@ -146,6 +146,12 @@ fn model_fill(template: Str, is_place: Bool, limit: Int?, rule: Rule, item: Item
   }
 
   before + text + model_fill(after else "", is_place, limit, rule, item)
+}
+
+// No value here has angle brackets, and only a comma ends a domain early.
+fn model_domain(value: Str) -> Text {
+  domains = value.split('@').list()[1..].map(rest => rest.cut(',').0).filter(one => one != "")
+  if domains.size > 0 and domains.all(one => one == domains[0]) { domains[0] } else { "" }
 }
 
 fn plain_places(steps: [Step]) -> List<Text> {
@@ -335,7 +341,7 @@ const templates: List<Text> = [
 
 const slot_values: List<Text> = [
   " ", "INBOX", "backup ", "Red", "A_b", "a/B", "..", ". .", "a@Bills", "a@", "Inbox 2",
-  "red  wine", "..    a",
+  "red  wine", "..    a", "a@red, b@RED,", "a@red, b@Bills",
 ]
 
 fn with_slot_values(edit rng: Rng, item: Item) -> Item {
