@@ -25,6 +25,7 @@
 13. No slot fills in more bytes of a place than my limit.
 14. A slot's text that fits isn't cut.
 15. Invisible characters never hide a label, or get it added twice.
+16. If the addresses that a slot reads have different domains, none is used.
 
 ## Other rules that a user would notice
 - A discard doesn't cancel copies, whatever its priority. To prevent them, discard and stop in an

@@ -161,8 +161,14 @@ empty. A value is never read as a template.
 | Part | What it gives |
 |-|-|
 | `year`, `month` | Four and two digits, from a value that starts with a real date as YYYY-MM-DD, with no digit next. Any time or zone after it is ignored. No other dates are read, such as "31/12/2026" or mail's "Thu, 31 Dec 2026" |
-| `domain` | What follows the last "@", up to any whitespace or ">", in lower case |
+| `domain` | The one domain that the value's addresses have, in lower case, as described below |
 | `lower` | The whole value in lower case, by Unicode's default rules |
+
+**A domain is never a guess.** If the cleaned value ends with ">" and has a "<", it's read only from
+its last "<". Each "@" is followed by a domain, which ends at whitespace or any of
+`@ < > ( ) , ; "`. Empty ones are ignored. If the others are all the same, once in lower case and
+composed, that's the domain. If they differ or there are none, the value lacks the part. So
+`"bob@y.org via List" <list@x.com>` gives "x.com", and `a@x.com (ann@home)` has no domain.
 
 `domain` and `lower` compose accents again, since some compose only with a small letter.
 

@@ -77,7 +77,7 @@ internal fn part_of(value: Str, part: Part) -> SlotText? {
   text = match part {
     :year => (try date_of(value)).year.zero_pad(4)
     :month => (try date_of(value)).month.zero_pad(2)
-    :domain => in_lower_case(try domain_of(value))
+    :domain => try domain_of(value)
     :lower => in_lower_case(value)
   }
 
@@ -101,11 +101,24 @@ fn date_of(value: Str) -> Date? {
   Date.parse(start)
 }
 
-fn domain_of(value: Str) -> Str? {
-  (_, after) = value.cut_last('@')
-  (domain, _) = unicode.split_prefix_where(try after, c => c != '>' and not c.is_space())
-  domain
+// A stranger can put anyone's address in a comment, so if two domains differ, neither is taken.
+fn domain_of(value: Str) -> Text? {
+  addresses = if value.ends_with(">") { value.cut_last('<').1 else value } else { value }
+  after_first_sign = try addresses.cut('@').1
+
+  var agreed: Text? = none
+  for rest in after_first_sign.split('@') {
+    (written, _) = unicode.split_prefix_where(rest, c => not ends_domain(c))
+    if written.is_empty() { continue }
+    domain = in_lower_case(written)
+    if agreed is some(earlier) and earlier != domain { return none }
+    agreed = domain
+  }
+
+  agreed
 }
+
+fn ends_domain(c: Char) -> Bool { c.is_space() or c is '<' | '>' | '(' | ')' | ',' | ';' | '"' }
 
 // The claims are written in terms of these definitions.
 

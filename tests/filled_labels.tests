@@ -101,10 +101,13 @@ test "nothing else is a date" {
   expect label_for(each(`{d|year}`, `{d|month}`), [("d", value)]) fails :missing_part("d")
 }
 
-test "a domain follows the last at sign, up to whitespace or a closing bracket" {
-  value = each("@Ü.Example", `"a@b" <c@Ü.Example>x`, "a@Ü.Example (Ann)", "a@Ü.Example\u{a0}b")
+test "a domain follows an at sign, up to whitespace or a closing bracket" {
+  value = each("@Ü.Example", `"a@b" <c@Ü.Example>`, "a@Ü.Example (Ann)", "a@Ü.Example\u{a0}b")
   expect label_for(`{a|domain}`, [("a", value)]) == "ü.example"
-  expect label_for(`{a|domain}`, [("a", each("<a@>", "a@ b", "a@b@"))]) fails :missing_part("a")
+  expect label_for(`{a|domain}`, [("a", "a@b@")]) == "b"
+
+  lacking = each("<a@>", "a@ b", `"a@b" <c@Ü.Example>x`)
+  expect label_for(`{a|domain}`, [("a", lacking)]) fails :missing_part("a")
 }
 
 test "lower follows Unicode's default rules" {
