@@ -61,11 +61,43 @@ fn long_value(first: Str) -> Load {
   }
 }
 
+// Each kind of test on text, and each shape of pattern. They all find the end of `long_mail`.
+fn tests_for(letter: Str) -> List<FieldTest> {
+  many = "?".repeat(200)
+  [
+    :exists,
+    :contains("zebra"),
+    :ends_with("zebra end"),
+    :matches("the*"),
+    :matches("*zebra*"),
+    :matches("*z?bra*"),
+    :matches("*z?bra?end"),
+    :matches("*q?ick*o?er*z?bra*"),
+    :matches("*e?{letter}?z*"),
+    :matches("*{many}zebra*"),
+    :matches("*{many}d"),
+    :matches("*o{many}zebra*"),
+  ]
+}
+
+fn long_mail(field_test: FieldTest, letter: Str) -> Load {
+  body = "{prose.repeat(45)}{letter}".repeat(10) + "o" + "-".repeat(196) + "e {letter} zebra end"
+  Load { tests: List.filled(20, field_test), body, count: 10, home: "Spam" }
+}
+
 fn main() -> u8 {
   var verdicts = List<Bool>()
   for letter in ["\u{2019}", "é", accented_letter] {
     verdicts.push(keeps_pace("2,000 mails with {letter}", mail(letter), mail("'"), 2))
     verdicts.push(keeps_pace("1 MB after {letter}", long_value(letter), long_value("e"), 2, 20ms))
+  }
+
+  for letter in ["\u{2019}", "É", "e\u{301}", accented_letter, "İ", "\u{1f600}"] {
+    for at, field_test in tests_for(letter) {
+      plain = long_mail(tests_for("#")[at], "#")
+      name = "test {at} with {letter}"
+      verdicts.push(keeps_pace(name, long_mail(field_test, letter), plain, 3, 5ms))
+    }
   }
 
   if verdicts.has(false) { 1 } else { 0 }

@@ -82,6 +82,25 @@ test "a pattern matches by whole letters" (seed: u64) {
   }
 }
 
+// The pattern is made from the word, so that it fits or only just misses.
+test "a long pattern matches by whole letters" (seed: u64) {
+  var rng = random.new(seed)
+  for first_row in 0..alphabet.size {
+    block = draw_word(edit rng, first_row, 1 + rng.below(5))
+    var word = List.filled_by(1 + rng.below(200), at => block[at % block.size])
+    var pieces = word.map(row => if rng.below(3) == 0 { Piece.any_letter } else { :letter(row) })
+    for _ in 0..rng.below(3) { pieces[rng.below(pieces.size)] = :any_text }
+    if rng.below(2) == 0 { word[rng.below(word.size)] = first_row }
+    if rng.below(4) > 0 {
+      pieces = [Piece.any_text] + pieces + [Piece.any_text]
+      word = block + word + draw_word(edit rng, first_row, rng.below(3))
+    }
+
+    expect passes(:matches(spell_pattern(edit rng, pieces)), spell(edit rng, word))
+      == model_fits(pieces, word)
+  }
+}
+
 test "a search finds whole letters" (seed: u64) {
   var rng = random.new(seed)
   for first_row in 0..alphabet.size {

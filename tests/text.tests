@@ -115,6 +115,14 @@ test "a ? in a pattern is one letter, with its accents" {
   letter = each("é", "İ", "ᾳ", "\u{9df}", "ọ\u{300}")
   expect passes(:matches("?"), letter) and not passes(:matches("??"), letter)
   expect passes(:matches("?stanbul"), "{letter}stanbul")
+  expect passes(:matches("a?b"), "a{letter}b") and not passes(:matches("a??b"), "a{letter}b")
+  expect passes(:matches("*a?b*"), "aa{letter}b") and not passes(:matches("*a??b*"), "a{letter}b")
+}
+
+test "an accent after a wildcard is only found at the start of a value, where it has no letter" {
+  pattern = each("*\u{301}", "*\u{301}*", "?\u{301}", "*x?\u{301}*", "*\u{301}?x*")
+  expect not passes(:matches(pattern), each("q\u{301}", "xq\u{301}", "q\u{301}qx"))
+  expect passes(:matches(each("*\u{301}*", "*\u{301}?x*", "??x")), "\u{301}qx")
 }
 
 test "a * in a pattern doesn't take a letter's accent" {
