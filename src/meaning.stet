@@ -325,7 +325,6 @@ internal spec fn key_of(name: Text) -> Text {
 
 // Labels that differ only in invisible characters are one label.
 internal spec fn key_of_label(label: Text) -> Text {
-  opaque
   if without_invisible(label) returns _ { key_of(without_invisible(label)) } else { key_of(label) }
 }
 
