@@ -286,7 +286,7 @@ since the code and src/meaning.stet share them. So these are only tested:
 - which names are blank or the same (`unicode.trim` and `unicode.name_key`)
 - which places are blank, or are spellings of one (`is_blank_place` and `place_key`)
 - how text ignores case and encoding (`fold`), and which marks are accents (`splits_letter`)
-- what counts as a number (`to_number`), and what a pattern matches (`letters.matches`)
+- what counts as a number (`to_number`), and what a pattern matches (`patterns.matches`)
 - how a template is read (`parse_template`), how a value is cleaned (`cleaned`), and what a part
   gives (`part_of`)
 - which characters become "_" in a place, such as control characters (`as_folder_name`)

@@ -6,6 +6,7 @@ import ./meaning {
   Seen, answer_of, field_answer, first_value, folded, is_match, is_untestable, key_of, key_of_label,
 }
 import ./names { label_key }
+import ./patterns
 import ./templates { SlotText, cleaned }
 
 // A message, an upload, a task or anything else that gets filed.
@@ -231,7 +232,7 @@ fn FieldTest.passes(self, value: Str) -> Bool? {
     :contains(text) => letters.contains(value, text)
     :starts_with(text) => letters.starts_with(value, text)
     :ends_with(text) => letters.ends_with(value, text)
-    :matches(pattern) => letters.matches(value, pattern)
+    :matches(pattern) => patterns.matches(value, pattern)
     :below(limit) => (try to_number(value)) < limit
     :at_most(limit) => (try to_number(value)) <= limit
     :at_least(limit) => (try to_number(value)) >= limit

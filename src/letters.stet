@@ -1,7 +1,6 @@
 // Searching and cutting text by whole letters. Some accented letters take several Chars even when
 // they've been composed, and those must be treated as "é" is.
 
-import glob
 import ./meaning { has_letters_at }
 
 internal fn starts_with(value: Str, text: Str) -> Bool {
@@ -36,74 +35,7 @@ internal fn contains(value: Str, text: Str) -> Bool {
   false
 }
 
-// In the pattern, * is any letters, ? is one letter and \ escapes.
-internal fn matches(value: Str, pattern: Str) -> Bool {
-  // glob is much faster, but takes an accent for a letter. Where there may be accents, it's still
-  // good for ruling a value out.
-  if value.is_ascii() { return glob.matches_wildcard(pattern, value) }
-  glob.matches_wildcard(pattern.replace("?", "?*"), value) and fits(value, parts_of(pattern))
-}
-
-type Piece = any_letter | letter(List<u8>)
-
-// What a pattern has before, between or after its stars.
-type Part = List<Piece>
-
-fn parts_of(pattern: Str) -> List<Part> {
-  var parts = List<Part>(), part = Part(), at = 0
-  while at < pattern.size {
-    if pattern[at] == '*' {
-      parts.push(replace(edit part, []))
-      at += 1
-    } else if pattern[at] == '?' {
-      part.push(:any_letter)
-      at += 1
-    } else {
-      start = if pattern[at] == '\\' and at + 1 < pattern.size { at + 1 } else { at }
-      at = letter_end(pattern, start)
-      part.push(:letter(pattern.bytes[start..at]))
-    }
-  }
-
-  parts + [part]
-}
-
-// Each part takes the first place where it fits, which leaves the most room for those after it.
-fn fits(value: Str, parts: [Part]) -> Bool {
-  var at: Size = 0
-  for index, part in parts {
-    is_last = index == parts.size - 1
-    loop {
-      decreases value.size - at
-
-      if part_end(value, at, part) is some(end) and (end == value.size or not is_last) {
-        at = end
-        break
-      }
-
-      // No star comes before the first part, so it can't move along.
-      if index == 0 or at >= value.size { return false }
-      at = letter_end(value, at)
-    }
-  }
-
-  true
-}
-
-// Where the part ends in the value, if it fits at `start`.
-fn part_end(value: Str, start: Size, part: Part) -> Size? {
-  var at = start
-  for piece in part {
-    if at >= value.size { return none }
-    end = letter_end(value, at)
-    if piece is :letter(wanted) and value.bytes[at..end] != wanted { return none }
-    at = end
-  }
-
-  at
-}
-
-fn letter_end(text: Str, start: Size) -> Size {
+internal fn letter_end(text: Str, start: Size) -> Size {
   proved require start < text.size
   claim start < result <= text.size
 

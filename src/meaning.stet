@@ -4,8 +4,9 @@
 import unicode
 import ./conditions { Condition, FieldTest, Item, fold, to_number }
 import ./filling { Target, part_of }
-import ./letters { matches, splits_letter }
+import ./letters { splits_letter }
 import ./names { without_invisible }
+import ./patterns { matches }
 import ./places { SlotLimit, name_within }
 import ./precedence { Action, Request }
 import ./rules { Branch, Cause, Failure, Rule, Step }
