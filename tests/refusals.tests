@@ -1,0 +1,27 @@
+// Refusals that involve characters which can't be seen, as a user reads them.
+
+import filing { Condition, Filer, InvalidRules, Item, Mistake, Rule, RuleSet, Step }
+
+fn refusal_of(rule: Rule) -> InvalidRules? {
+  _ = Filer.new(RuleSet { default_place: "Inbox", rules: [rule] }) catch refusal { return refusal }
+  none
+}
+
+fn doing(steps: List<Step>) -> Rule { Rule { name: "r", when: :always, then: steps } }
+
+fn message_for(first: Str, second: Str) -> Text {
+  refusal = refusal_of(doing([:move_to(first), :copy_to(second)])) else return "accepted"
+  "{refusal}"
+}
+
+test "a refusal of two spellings gives the codes where they first differ" {
+  (first, second, difference) = each(
+    ("Inbox", "In\u{200b}box", "the first has U+0062 where the second has U+200B"),
+    ("Caf\u{e9}", "Cafe\u{301}", "the first has U+00E9 where the second has U+0065"),
+    ("Inbox", "Inbox\u{a0}", "the first ends where the second has U+00A0"),
+    ("Bills/", "Bills", "the first has U+002F where the second ends"),
+  )
+
+  expect message_for(first, second)
+    == "rules[0] (\"r\") spells the place \"{first}\" as \"{second}\": {difference}"
+}
