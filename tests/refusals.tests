@@ -25,3 +25,28 @@ test "a refusal of two spellings gives the codes where they first differ" {
   expect message_for(first, second)
     == "rules[0] (\"r\") spells the place \"{first}\" as \"{second}\": {difference}"
 }
+
+// Some of these share their first bytes, and their codes have four to six digits.
+const codes: List<(Text, Text)> = [
+  ("\t", "has U+0009"),
+  ("\u{a0}", "has U+00A0"),
+  ("\u{ad}", "has U+00AD"),
+  ("\u{301}", "has U+0301"),
+  ("\u{200b}", "has U+200B"),
+  ("\u{200c}", "has U+200C"),
+  ("\u{10400}", "has U+10400"),
+  ("\u{10428}", "has U+10428"),
+  ("\u{10ffff}", "has U+10FFFF"),
+  ("", "ends"),
+]
+
+test "any two spellings are told apart in plain ASCII" (start: Text, rest: Text) {
+  for (a, words_for_a) in codes {
+    for (b, words_for_b) in codes.filter(code => code.0 != a) {
+      first = start + if a == "" { "" } else { a + rest }
+      second = start + if b == "" { "" } else { b + start }
+      refusal = InvalidRules.in_rule(0, "r", :place_spelled_two_ways(first, second))
+      expect "{refusal}".ends_with(": the first {words_for_a} where the second {words_for_b}")
+    }
+  }
+}
