@@ -103,7 +103,8 @@ allow list in an earlier branch or rule can still let every item reach a discard
 
 A slash at the start counts, so "/Bills" and "Bills" are two places. A place is blank if it has only
 whitespace and invisible characters, so "/" isn't. A place that's spelled just one way is accepted,
-and plans give it exactly as written.
+and plans give it exactly as written. Two spellings may look alike, so the refusal gives the code of
+the first character that differs in each, such as U+200B, or says that one ends there.
 
 **To store rules,** use `rule_set.to_json()` and `RuleSet.from_json(text)`, which refuses unknown
 members:

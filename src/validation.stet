@@ -60,12 +60,24 @@ fn describe(mistake: Mistake) -> Text {
       "has a discard, and a none_of with only empty lists in it, which could catch every item"
     :discard_with_only_stars =>
       "has a discard, and a pattern of only stars, which every value would pass"
-    :place_spelled_two_ways(first, second) => "spells the place \"{first}\" as \"{second}\""
+    :place_spelled_two_ways(first, second) =>
+      "spells the place \"{first}\" as \"{second}\": {describe_difference(first, second)}"
     :bad_template(template, slip) => "has {slip} in the template \"{template}\""
     :stray_backslash(pattern) =>
       "has a backslash that escapes nothing in the pattern \"{pattern}\". "
         + "Write two backslashes for a real one"
   }
+}
+
+// Two spellings may look exactly alike, so this gives the codes of the characters.
+fn describe_difference(first: Str, second: Str) -> Text {
+  at = first.common_prefix(second).size
+  "the first {describe_position(first, at)} where the second {describe_position(second, at)}"
+}
+
+fn describe_position(spelling: Str, at: Size) -> Text {
+  (c, _) = spelling.bytes.decode_char(at) else return "ends"
+  "has U+{Int(c).hex(4).upper_ascii()}"
 }
 
 // Returns the spellings of the default place and of the places in plain moves and copies.

@@ -58,7 +58,9 @@ test "a place can't be spelled two ways, even if one is the default place" {
 
 test "a refusal says which rule to mend" {
   refusal = InvalidRules.in_rule(1, "b", :place_spelled_two_ways("Bills", "bills"))
-  expect "{refusal}" == `rules[1] ("b") spells the place "Bills" as "bills"`
+  expect "{refusal}"
+    == `rules[1] ("b") spells the place "Bills" as "bills": `
+      + "the first has U+0042 where the second has U+0062"
 }
 
 test "a refusal says which catch-all a discard has" {
