@@ -50,3 +50,30 @@ test "any two spellings are told apart in plain ASCII" (start: Text, rest: Text)
     }
   }
 }
+
+// Each way that a rule can have a name in it, and the mistake if that name is blank.
+fn uses_of(name: Str) -> List<(Rule, Mistake)> {
+  template = "\{{name}}"
+  blank_slot = Mistake.bad_template(template, :blank_field_name)
+  [
+    (Rule { ..doing([]), name }, :blank_rule_name),
+    (doing([:label(name)]), :blank_label),
+    (Rule { ..doing([]), when: :has_label(name) }, :blank_label),
+    (Rule { ..doing([]), when: :field(name, :exists) }, :blank_field_name),
+    (doing([:label_filled(template)]), blank_slot),
+    (doing([:move_to_filled(template)]), blank_slot),
+    (doing([:copy_to_filled(template)]), blank_slot),
+  ]
+}
+
+test "a name that can't be seen is refused as blank" {
+  (rule, mistake) = each(uses_of(each("\u{200b}", " \u{feff}")))
+  expect refusal_of(rule) == :in_rule(0, rule.name, mistake)
+}
+
+test "an invisible character still makes another field's name" {
+  rule = Rule { name: "r", when: :field("a\u{200b}", :exists), then: [:move_to("Found")] }
+  filer = Filer.new(RuleSet { default_place: "Inbox", rules: [rule] })
+  expect filer.plan(Item { id: "1", fields: [("a", "x")] }).home == "Inbox"
+  expect filer.plan(Item { id: "1", fields: [("a\u{200b}", "x")] }).home == "Found"
+}
