@@ -3,6 +3,7 @@
 import unicode
 import ./conditions { Condition, FieldTest }
 import ./meaning { mentions }
+import ./names { is_invisible }
 import ./places { SlotLimit, is_blank_place, min_slot_limit, place_key }
 import ./rules { Branch, Rule, Step }
 import ./spellings { Spellings }
@@ -301,7 +302,7 @@ fn is_blank(name: Str) -> Bool { unicode.trim(name).is_empty() }
 // What a valid rule set is, for the claims. It's kept apart from the code that it checks.
 
 internal spec fn are_valid(default_place: Text, rules: [Rule]) -> Bool {
-  is_visible(default_place) and are_sound(rules) and every a: Text {
+  has_text(default_place) and are_sound(rules) and every a: Text {
     every b: Text {
       if is_place(default_place, rules, a) and is_place(default_place, rules, b) {
         not are_two_spellings(a, b)
@@ -328,7 +329,7 @@ spec fn steps_are_sound(steps: [Step]) -> Bool {
   every step in steps {
     match step {
       :label(label) => has_text(label)
-      :move_to(place) | :copy_to(place) => is_visible(place)
+      :move_to(place) | :copy_to(place) => has_text(place)
       :label_filled(template) | :move_to_filled(template) | :copy_to_filled(template) =>
         parse_template(template) returns _
       :first_match(branches) => branches_are_sound(branches)
@@ -392,12 +393,9 @@ spec fn is_only_groups(condition: Condition) -> Bool {
     and every part in parts { is_only_groups(part) }
 }
 
+// The name or the place isn't blank.
 spec fn has_text(name: Text) -> Bool {
-  unicode.trim(name) returns _ and unicode.trim(name).size > 0
-}
-
-spec fn is_visible(place: Text) -> Bool {
-  is_blank_place(place) returns _ and not is_blank_place(place)
+  any c in name.chars { not c.is_space() and not is_invisible(c) }
 }
 
 internal spec fn are_two_spellings(a: Text, b: Text) -> Bool {

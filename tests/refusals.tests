@@ -1,6 +1,7 @@
 // Refusals that involve characters which can't be seen, as a user reads them.
 
 import filing { Condition, Filer, InvalidRules, Item, Mistake, Rule, RuleSet, Step }
+import random { Rng }
 
 fn refusal_of(rule: Rule) -> InvalidRules? {
   _ = Filer.new(RuleSet { default_place: "Inbox", rules: [rule] }) catch refusal { return refusal }
@@ -76,4 +77,21 @@ test "an invisible character still makes another field's name" {
   filer = Filer.new(RuleSet { default_place: "Inbox", rules: [rule] })
   expect filer.plan(Item { id: "1", fields: [("a", "x")] }).home == "Inbox"
   expect filer.plan(Item { id: "1", fields: [("a\u{200b}", "x")] }).home == "Found"
+}
+
+const unseen = " \t\n\u{a0}\u{3000}\u{ad}\u{200b}\u{200c}\u{200d}\u{200e}\u{200f}\u{2060}\u{feff}"
+
+fn draw_unseen(edit rng: Rng) -> Text {
+  choices = unseen.char_list()
+  List.filled_by(rng.below(4), _ => "{choices[rng.below(choices.size)]}").join("")
+}
+
+test "a name is blank just when it has only whitespace and invisible characters" (seed: u64) {
+  var rng = random.new(seed)
+  for middle in ["", "a", "/", "\u{301}", "\u{34f}", "\u{2061}"] {
+    for (rule, mistake) in uses_of(draw_unseen(edit rng) + middle + draw_unseen(edit rng)) {
+      expect refusal_of(rule)
+        == if middle == "" { InvalidRules.in_rule(0, rule.name, mistake) } else { none }
+    }
+  }
 }
