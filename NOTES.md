@@ -51,6 +51,7 @@
 - Case follows no one language's rules. "ß" is "ss" in a label, a place or a field's name, and not
   in a value. "Işık" and "IŞIK" are two places.
 - Rule names are compared exactly, so "a" and "a " are two rules.
+- Invisible characters count in a field's name, so "a" and "a" + U+200B are two fields.
 - Numbers are 64-bit floats, so those of over 15 digits are rounded. "1,000", "12 kB", "nan" and ""
   aren't numbers. One such value in a repeated field fails the rule, even if another value passes.
 - A failure names a field in lower case, and never quotes the item's value.

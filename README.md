@@ -101,10 +101,13 @@ allow list in an earlier branch or rule can still let every item reach a discard
 - a run of slashes in place of one
 - invisible characters, anywhere. These are U+00AD, U+200B to U+200F, U+2060 and U+FEFF
 
-A slash at the start counts, so "/Bills" and "Bills" are two places. A place is blank if it has only
-whitespace and invisible characters, so "/" isn't. A place that's spelled just one way is accepted,
-and plans give it exactly as written. Two spellings may look alike, so the refusal gives the code of
-the first character that differs in each, such as U+200B, or says that one ends there.
+A slash at the start counts, so "/Bills" and "Bills" are two places. A place that's spelled just one
+way is accepted, and plans give it exactly as written. Two spellings may look alike, so the refusal
+gives the code of the first character that differs in each, such as U+200B, or says that one ends
+there.
+
+**A place, label, field name or rule name is blank** if it has only whitespace and invisible
+characters, so "/" isn't.
 
 **To store rules,** use `rule_set.to_json()` and `RuleSet.from_json(text)`, which refuses unknown
 members:
@@ -284,8 +287,9 @@ And for every template:
 **Where the proofs stop.** They're about calls that return, so not those that run out of memory or
 stack, and they assume the claims of Stet's own libraries. They also take some helpers on trust,
 since the code and src/meaning.stet share them. So these are only tested:
-- which names are blank or the same (`unicode.trim` and `unicode.name_key`)
-- which places are blank, or are spellings of one (`is_blank_place` and `place_key`)
+- which characters are invisible (`is_invisible`), and which names are the same apart from those
+  (`unicode.name_key`)
+- which places are spellings of one (`place_key`)
 - how text ignores case and encoding (`fold`), and which marks are accents (`splits_letter`)
 - what counts as a number (`to_number`), and what a pattern matches (`patterns.matches`)
 - how a template is read (`parse_template`), how a value is cleaned (`cleaned`), and what a part

@@ -7,6 +7,9 @@ internal fn is_invisible(c: Char) -> Bool {
   c is '\u{ad}' | '\u{200b}'..='\u{200f}' | '\u{2060}' | '\u{feff}'
 }
 
+// Whether nothing can be seen of a rule's name, a label, a field's name or a place.
+internal fn is_blank(name: Str) -> Bool { name.chars.all(c => c.is_space() or is_invisible(c)) }
+
 fn has_invisible(text: Str) -> Bool { not text.is_ascii() and text.chars.any(c => is_invisible(c)) }
 
 // Do this before trimming or composing, since an invisible character could hide whitespace at an

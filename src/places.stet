@@ -1,4 +1,4 @@
-// Which places are blank, which are spellings of one place, and what a slot may put in one.
+// Which places are spellings of one place, and what a slot may put in one.
 
 import unicode
 import ./letters { start_within }
@@ -9,10 +9,6 @@ internal const min_slot_limit = 4
 
 // How many bytes of a place one slot may fill in.
 internal type SlotLimit = Int where it >= min_slot_limit
-
-internal fn is_blank_place(place: Str) -> Bool {
-  place.chars.all(c => c.is_space() or is_invisible(c))
-}
 
 // Two places that aren't blank have the same key if they're spellings of one place. The key of "/"
 // is empty.

@@ -1,7 +1,7 @@
 // Reads templates such as "Clients/{client}/{date|year?Undated}".
 
 import unicode
-import ./names { without_invisible }
+import ./names { is_blank, without_invisible }
 
 internal type Template = List<Piece>
 
@@ -75,7 +75,7 @@ fn parse_slot(inside: Str) -> Slot fails TemplateSlip {
   if inside.has('{') { fail :brace_in_slot }
   (wanted, fallback) = inside.cut('?')
   (field, part) = wanted.cut('|')
-  if unicode.trim(field).is_empty() { fail :blank_field_name }
+  if is_blank(field) { fail :blank_field_name }
 
   var slot = Slot { field: unicode.name_key(field) }
   if part is some(name) {

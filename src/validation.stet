@@ -1,10 +1,9 @@
 // Refuses the slips in a rule set that could lose items, or make a plan ambiguous.
 
-import unicode
 import ./conditions { Condition, FieldTest }
 import ./meaning { mentions }
-import ./names { is_invisible }
-import ./places { SlotLimit, is_blank_place, min_slot_limit, place_key }
+import ./names { is_blank, is_invisible }
+import ./places { SlotLimit, min_slot_limit, place_key }
 import ./rules { Branch, Rule, Step }
 import ./spellings { Spellings }
 import ./templates { TemplateSlip, parse_template }
@@ -93,7 +92,7 @@ internal fn validate(default_place: Str, rules: [Rule]) -> Spellings fails Inval
   claim if succeeds { lists_places(result, default_place, rules) }
 
   var spellings = Spellings(), names = Set<Text>()
-  if is_blank_place(default_place) { fail :blank_default_place }
+  if is_blank(default_place) { fail :blank_default_place }
   spellings[place_key(default_place)] = default_place
 
   for position, rule in rules {
@@ -159,7 +158,7 @@ fn validate_steps(steps: [Step], edit spellings: Spellings) fails Mistake {
     match step {
       :label(label) => if is_blank(label) { fail :blank_label }
       :move_to(place) | :copy_to(place) => {
-        if is_blank_place(place) { fail :blank_place }
+        if is_blank(place) { fail :blank_place }
         first = spellings.get_or_insert(place_key(place), place)
         if first != place { fail :place_spelled_two_ways(first, place) }
       }
@@ -296,8 +295,6 @@ fn refuse_catch_all(condition: Condition) -> Bool fails Mistake {
 fn is_only_stars(pattern: Str) -> Bool {
   not pattern.is_empty() and pattern.bytes.all(byte => byte == '*')
 }
-
-fn is_blank(name: Str) -> Bool { unicode.trim(name).is_empty() }
 
 // What a valid rule set is, for the claims. It's kept apart from the code that it checks.
 

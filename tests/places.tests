@@ -165,17 +165,17 @@ test "whitespace beside a slash counts, unless it's at an end" {
   expect move_and_copy(first, second).destinations() == [first, second]
 }
 
-test "slashes and invisible characters count in a field's name and in a value" {
+test "slashes and invisible characters count in a rule's name, a field's name and a value" {
   mark = each(["/"] + invisibles)
   plan = plan_with([
-    Rule { name: mark, when: :always, then: [:label("a"), :label("a{mark}"), :label(mark)] },
+    Rule { name: "name{mark}", when: :always, then: [:label("a"), :label("a{mark}"), :label("/")] },
     Rule { name: "name", when: :field("subject{mark}", :exists), then: [:discard] },
     Rule { name: "value", when: :field("subject", :equals("Hello{mark}")), then: [:discard] },
-    Rule { name: "only", when: :field(mark, :exists), then: [:discard] },
+    Rule { name: "/", when: :field("/", :exists), then: [:discard] },
   ])
 
   expect plan.home == "Inbox"
-    and plan.labels == if mark == "/" { ["a", "a/", "/"] } else { ["a", mark] }
+    and plan.labels == if mark == "/" { ["a", "a/", "/"] } else { ["a", "/"] }
 }
 
 // Filled places, in which a stranger writes the value.
