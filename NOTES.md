@@ -1,10 +1,7 @@
 # Notes
 
 ## Open questions
-1. What should a slot give if its first letter, with its accents, takes more bytes than the limit?
-   The longest start that fits is then empty, and an empty slot can remove a level of folders, which
-   rule 10 forbids. So the slot gives "_", whatever text is around it, and the item is still filed.
-   It could instead use its fallback, or fail the rule.
+None.
 
 ## Rules that must always hold
 1. My item stays in the default place unless a surviving action moves or discards it.
@@ -71,9 +68,13 @@
   show the spelling that was taken too, also after a failure.
 - In a place, if a slot's text is only dots and whitespace, each dot becomes "_". A tab or a line
   break counts as whitespace there, so a dot, a tab and a dot give "___".
+- A domain is taken as it's written, so "x.com." and "x.com" differ, and an "@" in quotes or in a
+  comment counts like any other.
 - `lower` and `domain` compose accents again, in a label too.
 - A slot's text is cut after its slashes and control characters have become "_". So each of those
   counts as one byte, and a tab or a line break at the end of the cut text stays as "_".
+- If a slot's first letter has too many accents to fit the limit, the item is still filed, with "_"
+  for that slot. The fallback isn't used.
 - If a cut leaves only dots and whitespace, each dot becomes "_".
 - A place is cut before its spelling is settled. So it can take a longer spelling from a plain
   place, or from an earlier filled one.

@@ -62,7 +62,9 @@ Rules run in order. Each has a name of its own, a condition (`when`), steps (`th
   compared. A plain label is still added as you wrote it.
 - A test on a number is `:below`, `:at_most`, `:at_least` or `:above`. The rule fails if the field
   has a value that isn't a number. Numbers of over 15 digits are rounded, so test a long id by
-  `:equals`.
+  `:equals`. A dot is always a decimal point, so "1.000" is one, and not a thousand.
+- Tests on values don't ignore invisible characters. "tax return" with a soft hyphen (U+00AD) in it
+  doesn't contain "tax return".
 - A missing field passes no test, so `:none_of` a test on it holds. Add `:exists` before you discard
   on that.
 
@@ -85,9 +87,9 @@ has the highest priority and comes before any stop.
 **`Filer.new` refuses** a blank or repeated rule name, a blank place, label or field name, a place
 that's spelled two ways, a NaN limit, an empty `:all_of` or `:none_of`, empty text in `:contains`,
 `:starts_with` or `:ends_with`, a pattern with a backslash that doesn't escape `*`, `?` or a
-backslash, a [template](#templates) with a slip, and a [`max_slot_bytes`](#a-limit-on-slots) under 4.
-In a rule that has a discard anywhere in its steps, it also refuses these, at any depth of the
-rule's condition or of its branches' conditions:
+backslash, a [template](#templates) with a slip, and a [`max_slot_bytes`](#a-limit-on-slots)
+under 4. In a rule that has a discard anywhere in its steps, it also refuses these, at any depth of
+the rule's condition or of its branches' conditions:
 - a `:none_of` with no `:always`, `:has_label` or `:field` inside it, such as the empty allow list
   `:none_of([:any_of([])])`
 - a pattern that's one or more stars and nothing else, such as an empty search box's `**`
@@ -117,7 +119,8 @@ members:
 ]}
 ```
 Both fail on rules that nest more than 256 levels deep, where each condition, step and branch is a
-level.
+level. Rules that you read inside your own JSON, by `json.decode` of a record that holds a
+`RuleSet`, aren't checked for unknown members, so a misspelled "priority" is silently skipped.
 
 ## Templates
 One rule can file by client and year. In Stet, backticks keep a template's braces as they are:
@@ -186,6 +189,9 @@ else is replaced, and nothing is shortened unless you set a [limit](#a-limit-on-
 storage may still refuse a name. Start a template with a folder of your own, since `{client}` alone
 lets a stranger name any top folder.
 
+**A filled label keeps line breaks** and other control characters from inside a value, so clean it
+before you write it into a mail's header.
+
 A filled place that's another spelling of the default place, or of a place in any plain move or copy
 of the rule set, takes that spelling. Otherwise it takes the spelling of the first filled place in
 this item's plan that it's a spelling of.
@@ -230,6 +236,8 @@ slot gives "_". Labels, plain places and the text around slots are never cut.
 - **The limit counts a slot, and not a whole name.** `{client} - {subject}` can take twice the limit
   and three bytes more, so leave room. A place may also take a longer spelling, as described above.
 - **Items with different long subjects may share a folder,** as the two invoices do here.
+- **A cut domain may look like another's.** With a limit of 12, `From/{from|domain}` files
+  "x@bank.example.evil.test" under "From/bank.example".
 
 ## Plans and previews
 | In a `Plan` | What it is |
@@ -259,7 +267,9 @@ For every rule set and item:
   label comes from a planned action too, and each planned action shows in the plan's result.
 - `:contains`, `:starts_with` and `:ends_with` never find a letter without its accents.
 - No place is among a plan's destinations twice, even in another spelling as described above,
-  whether it's filled or plain. No label is added twice, or to an item that has it.
+  whether it's filled or plain.
+- No label is added twice, or to an item that has it, and `:has_label` finds one, whatever invisible
+  characters either spelling has.
 - A plan has a failure exactly when a rule aborts, compares a value that isn't a number or reaches a
   slot that can't be filled. It then names that rule and the cause, cancels every action, and only
   keeps the item.
@@ -293,7 +303,7 @@ since the code and src/meaning.stet share them. So these are only tested:
 - how text ignores case and encoding (`fold`), and which marks are accents (`splits_letter`)
 - what counts as a number (`to_number`), and what a pattern matches (`patterns.matches`)
 - how a template is read (`parse_template`), how a value is cleaned (`cleaned`), and what a part
-  gives (`part_of`)
+  gives (`part_of`), including that no domain is used if the addresses disagree
 - which characters become "_" in a place, such as control characters (`as_folder_name`)
 
 **Also only tested:** which rule and mistake a refusal names, the default priority and precedence,
@@ -301,8 +311,11 @@ the order of a plan's copies and labels and of a preview's lists, the JSON forma
 unknown members and its limit of 256 levels, and some of the wording of messages.
 
 **Tests also compare the code with separate, plain models.** They try plans and previews on random
-rules, searches, patterns and cuts on random accented words, and places on random spellings. They
-check which templates are refused on every short mix of template punctuation.
+rules, searches, patterns and cuts on random accented words, places and labels on random spellings,
+and domains on random lists of addresses. They check which templates and patterns are refused on
+every short mix of their punctuation. test/speed.stet checks that characters outside ASCII don't
+make patterns much slower.
 
-**Checked at run time,** and would panic: assertions that a clash has a winner and that an accepted
-template can be read, and the stack, for rules nested far beyond the 10,000 levels that are tested.
+**Checked at run time,** and would panic: assertions that a clash has a winner, that an accepted
+template can be read and that a pattern's search has room for each step, and the stack, for rules
+nested far beyond the 10,000 levels that are tested.
