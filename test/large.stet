@@ -122,6 +122,27 @@ fn large_cut_value() -> Bool {
   filer_with([rule], 11_000_000).plan(Item { id: "1", fields: [("body", body)] }).home == "a"
 }
 
+fn large_label() -> Bool {
+  rule = Rule { name: "r", when: :has_label("É".repeat(2_000_000)), then: [:move_to("Found")] }
+  item = Item { id: "1", labels: ["e\u{200d}\u{301}".repeat(2_000_000)] }
+  filer_with([rule]).plan(item).home == "Found"
+}
+
+fn many_addresses() -> Bool {
+  rule = Rule { name: "r", when: :always, then: [:move_to_filled(`{to|domain}`)] }
+  item = Item { id: "1", fields: [("to", "ann@Ü.com, ".repeat(1_000_000))] }
+  filer_with([rule]).plan(item).home == "ü.com"
+}
+
+// The pattern nearly fits at every letter, and each letter takes two Chars.
+fn long_pattern() -> Bool {
+  letter = "ọ\u{300}"
+  pattern = "*{letter}" + "?".repeat(10_000) + `\\*`
+  rule = Rule { name: "r", when: :field("body", :matches(pattern)), then: [:move_to("Found")] }
+  item = Item { id: "1", fields: [("body", letter.repeat(200_000) + `\`)] }
+  filer_with([rule]).plan(item).home == "Found"
+}
+
 data WrongAnswer { name: Text }
 
 fn check_case<E>(name: Str, is_right: fn() -> Bool fails E) {
@@ -142,4 +163,7 @@ fn main() {
   check_case("a slot's value of 12 MB", () => large_filled_value())
   check_case("100,000 subjects that are cut", () => large_cut_batch())
   check_case("a cut in a value of 12 MB", () => large_cut_value())
+  check_case("a label of 12 MB", () => large_label())
+  check_case("1,000,000 addresses in a value", () => many_addresses())
+  check_case("a pattern of 10,000 letters on 1 MB of accented ones", () => long_pattern())
 }
