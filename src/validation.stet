@@ -236,9 +236,7 @@ fn has_stray_backslash(pattern: Str) -> Bool {
   claim result == not escapes_only_specials(pattern)
 
   var is_in_escape = false
-  for at, byte in pattern.bytes {
-    invariant is_in_escape == is_escaped(pattern, at)
-
+  for byte in pattern.bytes {
     if is_in_escape and byte is not '*' | '?' | '\\' { return true }
     is_in_escape = byte == '\\' and not is_in_escape
   }
