@@ -1,15 +1,14 @@
 // Which domain a slot reads from a value, as a user sees it.
 
-import filing { Failure, Filer, Item, Plan, Rule, RuleSet }
+import filing { Failure, Plan }
 import random { Rng }
+import ./helpers { draw, plan_with, rule }
 
-fn plan_for(template: Str, sender: Str) -> Plan {
-  rules = [Rule { name: "r", when: :always, then: [:move_to_filled(template)] }]
-  item = Item { id: "1", fields: [("from", sender)] }
-  Filer.new(RuleSet { default_place: "Inbox", rules }).plan(item)
+fn filed_by_sender(template: Str, sender: Str) -> Plan {
+  plan_with([rule("r", [:move_to_filled(template)])], [("from", sender)])
 }
 
-fn home_for(sender: Str) -> Text? { plan_for(`From/{from|domain?unknown}`, sender).home }
+fn home_for(sender: Str) -> Text? { filed_by_sender(`From/{from|domain?unknown}`, sender).home }
 
 test "mail is filed under the one domain that its addresses have" {
   sender = each(
@@ -35,7 +34,7 @@ test "a value with two domains, or with none in its last brackets, lacks the par
 
   expect home_for(sender) == "From/unknown"
 
-  plan = plan_for(`From/{from|domain}`, sender)
+  plan = filed_by_sender(`From/{from|domain}`, sender)
   expect plan.home == "Inbox"
     and plan.failure == Failure { rule: "r", cause: :missing_part("from") }
 }
@@ -67,8 +66,6 @@ const endings: List<Text> = [
   `"`,
   " (Ann @ Work) ",
 ]
-
-fn draw(edit rng: Rng, choices: [Text]) -> Text { choices[rng.below(choices.size)] }
 
 // Two rows that are next to each other, so that the domains are alike and often the same.
 fn draw_rows(edit rng: Rng, first_row: Int) -> List<Int> {

@@ -1,13 +1,8 @@
 // What slots give, as a user sees it. A label shows a slot's text with nothing replaced.
 
-import filing { Cause, Failure, Filer, Item, Plan, Rule, RuleSet, Step }
+import filing { Failure, Rule }
 import unicode
-
-type Fields = List<(Text, Text)>
-
-fn plan_with(rules: List<Rule>, fields: Fields, labels: List<Text> = []) -> Plan {
-  Filer.new(RuleSet { default_place: "Inbox", rules }).plan(Item { id: "1", fields, labels })
-}
+import ./helpers { Fields, plan_with }
 
 // Fails as the rule does.
 fn label_for(template: Str, fields: Fields) -> Text {

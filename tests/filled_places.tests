@@ -1,16 +1,7 @@
 // Moves and copies to places that are filled in from the item, as a user sees them.
 
 import filing { Branch, Decision, Failure, Filer, Item, Plan, Preview, Rule, RuleSet, Step }
-
-type Fields = List<(Text, Text)>
-
-fn rule(name: Str, then: List<Step>) -> Rule { Rule { name, when: :always, then } }
-
-fn filer_with(rules: List<Rule>) -> Filer { Filer.new(RuleSet { default_place: "Inbox", rules }) }
-
-fn plan_with(rules: List<Rule>, fields: Fields) -> Plan {
-  filer_with(rules).plan(Item { id: "1", fields })
-}
+import ./helpers { Fields, plan_with, rule }
 
 test "an item is filed by its client and its date" {
   rules = [rule("file", [:move_to_filled(`Clients/{client}/{date|year}-{date|month}`)])]
@@ -151,7 +142,8 @@ test "a canceled action gives and takes a spelling too" {
 }
 
 fn clients_preview(template: Str) -> Preview {
-  Preview.new(filer_with([rule("file", [:move_to_filled(template)])]), [
+  rules = [rule("file", [:move_to_filled(template)])]
+  Preview.new(Filer.new(RuleSet { default_place: "Inbox", rules }), [
     Item { id: "a", fields: [("client", "ACME")] },
     Item { id: "b", fields: [("client", "Acme")] },
     Item { id: "c" },

@@ -6,6 +6,7 @@ import filing {
   Preview, Rule, RuleSet, Step,
 }
 import random { Rng }
+import ./helpers { draw }
 
 test "plans and previews agree with the model" (seed: u64, precedence: Precedence) {
   var rng = random.new(seed)
@@ -270,8 +271,6 @@ const places: List<Text> = ["Inbox", "Bills", "Backup"]
 const labels: List<Text> = ["red", "RED", "green", "blue", "r\u{200d}ed", "\u{feff} blue\u{ad}"]
 const field_names: List<Text> = ["from", "From", "size"]
 const field_values: List<Text> = ["1", "2", "3", "12", "21", "a", "A1", "1a"]
-
-fn draw(edit rng: Rng, choices: [Text]) -> Text { choices[rng.below(choices.size)] }
 
 fn draw_item(edit rng: Rng, id: Str) -> Item {
   fields =

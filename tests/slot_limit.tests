@@ -1,22 +1,21 @@
 // The limit on how many bytes of a place a slot fills in, as a user sees it.
 
-import filing { Branch, Decision, Filer, InvalidRules, Item, Plan, Rule, RuleSet, Step }
+import filing { Branch, Decision, Filer, InvalidRules, Plan, RuleSet, Step }
 import json
 import random
-
-type Fields = List<(Text, Text)>
+import ./helpers { Fields, plan_with, rule }
 
 fn rule_set_with(max_slot_bytes: Int?, then: List<Step>) -> RuleSet {
-  rules = [Rule { name: "file", when: :always, then }]
+  rules = [rule("file", then)]
   RuleSet { default_place: "Inbox", rules, max_slot_bytes }
 }
 
-fn plan_with(limit: Int?, steps: List<Step>, fields: Fields) -> Plan {
-  Filer.new(rule_set_with(limit, steps)).plan(Item { id: "1", fields })
+fn limited_plan(limit: Int?, steps: List<Step>, fields: Fields) -> Plan {
+  plan_with([rule("file", steps)], fields, max_slot_bytes: limit)
 }
 
 fn mail_plan(limit: Int?, subject: Str) -> Plan {
-  plan_with(limit, [:move_to_filled(`Mail/{subject}`)], [("subject", subject)])
+  limited_plan(limit, [:move_to_filled(`Mail/{subject}`)], [("subject", subject)])
 }
 
 test "a slot's text is cut if it doesn't fit, and the decision shows that" {
@@ -38,7 +37,7 @@ test "the limit counts the bytes that end up in the place" {
   expect mail_plan(4, " a\u{200b}b\u{85}c ").destinations() == ["Mail/ab_c"]
 
   // The first letter grows in lower case, from two bytes to three.
-  expect plan_with(4, [:move_to_filled(`{a|lower}`)], [("a", "Ⱥbc")]).home == "ⱥb"
+  expect limited_plan(4, [:move_to_filled(`{a|lower}`)], [("a", "Ⱥbc")]).home == "ⱥb"
 }
 
 test "a letter is never parted from its accents" {
@@ -54,7 +53,7 @@ test "values and fallbacks are cut, and labels, plain places and other text aren
     :copy_to("Correspondence"),
   ]
 
-  plan = plan_with(8, steps, [("client", "Nord A/S Holding")])
+  plan = limited_plan(8, steps, [("client", "Nord A/S Holding")])
   expect plan.destinations() == ["Clients/Nord A_S files/No date", "Correspondence"]
   expect plan.labels == ["Nord A/S Holding"]
 }
@@ -63,7 +62,7 @@ test "each slot is counted alone, also in a copy and in a branch" {
   copying = Step.copy_to_filled(`{from|domain}/{date|year}{date|month}`)
   step = each(copying, :first_match([Branch { when: :always, then: [copying] }]))
   fields: Fields = [("from", "Ann <ann@Bank.Example>"), ("date", "2026-12-31")]
-  expect plan_with(4, [step], fields).destinations() == ["Inbox", "bank/202612"]
+  expect limited_plan(4, [step], fields).destinations() == ["Inbox", "bank/202612"]
 }
 
 test "a limit under 4 is refused, even with no template" {
@@ -88,7 +87,7 @@ test "a limit is saved, and a rule set that has none is saved and read as before
 test "dots and whitespace are replaced in a place and not in a label, with a limit or without" {
   steps: List<Step> = [:move_to_filled(`Mail/{subject}`), :label_filled(`{subject}`)]
   limits: List<Int?> = [none, 4]
-  plan = plan_with(each(limits), steps, [("subject", ". .")])
+  plan = limited_plan(each(limits), steps, [("subject", ". .")])
   expect plan.destinations() == ["Mail/_ _"] and plan.labels == [". ."]
 }
 
@@ -100,13 +99,13 @@ test "a cut neither climbs a level nor removes one" {
 test "places that are one once they're cut get the item once" {
   steps: List<Step> = [:move_to_filled(`{a}`), :copy_to_filled(`{b}`), :copy_to_filled(`{c}`)]
   fields: Fields = [("a", "Bills 2026"), ("b", "BILLS 2027"), ("c", "inbox zero")]
-  plan = plan_with(6, steps, fields)
+  plan = limited_plan(6, steps, fields)
   expect plan.destinations() == ["Bills", "Inbox"] and plan.decisions[1].outcome == :merged("file")
 }
 
 test "a cut place takes a plain place's spelling, even if that's longer" {
   steps: List<Step> = [:move_to_filled(`{a}`), :copy_to("Cafe\u{301}/")]
-  expect plan_with(5, steps, [("a", "Café Noir")]).destinations() == ["Cafe\u{301}/"]
+  expect limited_plan(5, steps, [("a", "Café Noir")]).destinations() == ["Cafe\u{301}/"]
 }
 
 // The model cuts a list of letters, so it never has to find where one ends.
