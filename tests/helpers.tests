@@ -1,6 +1,6 @@
 // What the tests share. These call the package as a user does.
 
-import filing { Condition, Filer, Item, Plan, Precedence, Rule, RuleSet, Step }
+import filing { Condition, Filer, InvalidRules, Item, Plan, Precedence, Rule, RuleSet, Step }
 import random { Rng }
 
 pub type Fields = List<(Text, Text)>
@@ -22,4 +22,33 @@ pub fn plan_with(
   filer.plan(Item { id: "1", fields, labels })
 }
 
+// Why `Filer.new` refuses the rules, or none if it accepts them.
+pub fn refusal_of(
+  rules: List<Rule>,
+  default_place: Str = "Inbox",
+  max_slot_bytes: Int? = none,
+) -> InvalidRules? {
+  _ = Filer.new(RuleSet { default_place, rules, max_slot_bytes }) catch refusal { return refusal }
+  none
+}
+
+// The tests' own list, which is kept apart from the code's so that it can check that one.
+pub const invisibles: List<Text> = [
+  "\u{ad}",
+  "\u{200b}",
+  "\u{200c}",
+  "\u{200d}",
+  "\u{200e}",
+  "\u{200f}",
+  "\u{2060}",
+  "\u{feff}",
+]
+
+pub const spaces: List<Text> = [" ", "\t", "\n", "\u{a0}", "\u{3000}"]
+
 pub fn draw(edit rng: Rng, choices: [Text]) -> Text { choices[rng.below(choices.size)] }
+
+// Up to three of the choices, one after another.
+pub fn draw_run(edit rng: Rng, choices: [Text]) -> Text {
+  List.filled_by(rng.below(4), _ => draw(edit rng, choices)).join("")
+}

@@ -1,18 +1,265 @@
-// Refusals that involve characters which can't be seen, as a user reads them.
+// What `Filer.new` refuses, and what it then says.
 
-import filing { Condition, Filer, InvalidRules, Item, Mistake, Rule, RuleSet, Step }
+import filing {
+  Branch, Condition, Filer, InvalidRules, Item, Mistake, Rule, RuleSet, Step, TemplateSlip,
+}
 import random { Rng }
+import ./helpers { draw_run, invisibles, refusal_of, rule, spaces }
 
-fn refusal_of(rule: Rule) -> InvalidRules? {
-  _ = Filer.new(RuleSet { default_place: "Inbox", rules: [rule] }) catch refusal { return refusal }
-  none
+fn message_for(
+  rules: List<Rule>,
+  default_place: Str = "Inbox",
+  max_slot_bytes: Int? = none,
+) -> Text {
+  refusal = refusal_of(rules, default_place, max_slot_bytes) else return "accepted"
+  "{refusal}"
 }
 
-fn doing(steps: List<Step>) -> Rule { Rule { name: "r", when: :always, then: steps } }
+// A slip is refused wherever it is.
 
-fn message_for(first: Str, second: Str) -> Text {
-  refusal = refusal_of(doing([:move_to(first), :copy_to(second)])) else return "accepted"
-  "{refusal}"
+// The condition itself, and the condition as the first and the last part of each kind of group.
+fn in_each_group(condition: Condition) -> List<Condition> {
+  var found: List<Condition> = [condition]
+  orders: List<List<Condition>> = [[condition, :always], [:always, condition]]
+  for parts in orders {
+    found.extend([:all_of(parts), :any_of(parts), :none_of(parts)])
+  }
+
+  found
+}
+
+// The branch itself, and the branch as the first and the last of an outer one's.
+fn in_each_branch(branch: Branch) -> List<Branch> {
+  other = Branch { when: :always, then: [] }
+  [
+    branch,
+    Branch { when: :always, then: [:first_match([branch, other]), :discard] },
+    Branch { when: :always, then: [:stop, :first_match([other, branch])] },
+  ]
+}
+
+// A rule "r" for each position that the condition and the steps can have, down to two levels.
+fn rules_around(when: Condition, then: List<Step>) -> List<Rule> {
+  in_each_group(when)
+    .flat_map(inner => in_each_group(inner))
+    .flat_map(grouped => in_each_branch(Branch { when: grouped, then }))
+    .flat_map(inner => in_each_branch(inner))
+    .map(outer => Rule { name: "r", when: outer.when, then: outer.then })
+}
+
+fn refusal_among_others(checked: Rule) -> InvalidRules? {
+  refusal_of([rule("before", []), checked, rule("after", [])])
+}
+
+test "a slip in a condition is refused wherever it is" {
+  nan = 0.0 / 0.0
+  slips: List<(Condition, Mistake)> = [
+    (:all_of([]), :empty_group),
+    (:none_of([]), :empty_group),
+    (:has_label(""), :blank_label),
+    (:has_label("\u{3000}"), :blank_label),
+    (:field("", :exists), :blank_field_name),
+    (:field("\t", :exists), :blank_field_name),
+    (:field("f", :contains("")), :empty_search_text),
+    (:field("f", :starts_with("")), :empty_search_text),
+    (:field("f", :ends_with("")), :empty_search_text),
+    (:field("f", :matches(`a\b`)), :stray_backslash(`a\b`)),
+    (:field("f", :below(nan)), :limit_is_nan),
+    (:field("f", :at_most(nan)), :limit_is_nan),
+    (:field("f", :at_least(nan)), :limit_is_nan),
+    (:field("f", :above(nan)), :limit_is_nan),
+  ]
+
+  (slip, mistake) = each(slips)
+  for placed in rules_around(slip, [:discard]) {
+    expect refusal_among_others(placed) == :in_rule(1, "r", mistake)
+  }
+}
+
+test "a slip in a step is refused wherever it is" {
+  slips: List<(Step, Mistake)> = [
+    (:label(""), :blank_label),
+    (:label(" "), :blank_label),
+    (:move_to(""), :blank_place),
+    (:move_to("\u{a0}"), :blank_place),
+    (:copy_to(""), :blank_place),
+    (:copy_to(" "), :blank_place),
+    (:copy_to("INBOX"), :place_spelled_two_ways("Inbox", "INBOX")),
+    (:move_to("inbox"), :place_spelled_two_ways("Inbox", "inbox")),
+    (:copy_to("GRÜN"), :place_spelled_two_ways("Grün", "GRÜN")),
+    (:move_to("Gru\u{308}n"), :place_spelled_two_ways("Grün", "Gru\u{308}n")),
+  ]
+
+  (slip, mistake) = each(slips)
+  for placed in rules_around(:always, [:copy_to("Grün"), slip]) {
+    expect refusal_among_others(placed) == :in_rule(1, "r", mistake)
+  }
+}
+
+test "a slip in a template is refused in each step, wherever it is" {
+  slips: List<(Text, TemplateSlip)> = [
+    ("Clients", :no_slot),
+    ("", :no_slot),
+    (`{{client}}`, :no_slot),
+    (`{client`, :unclosed_slot),
+    (`{a{b}`, :brace_in_slot),
+    (`{client}}`, :lone_closing_brace),
+    (`{ }`, :blank_field_name),
+    ("\{\u{3000}|year}", :blank_field_name),
+    (`{date|day}`, :unknown_part("day")),
+    (`{date|Year}`, :unknown_part("Year")),
+    (`{client? }`, :empty_fallback),
+    ("\{client?\u{200b}}", :empty_fallback),
+  ]
+
+  (template, slip) = each(slips)
+  step = each(Step.move_to_filled(template), :copy_to_filled(template), :label_filled(template))
+  for placed in rules_around(:always, [step]) {
+    expect refusal_among_others(placed) == :in_rule(1, "r", :bad_template(template, slip))
+  }
+}
+
+test "a catch-all is refused wherever it is, but only in a rule that discards" {
+  slips: List<(Condition, Mistake)> = [
+    (:none_of([:any_of([]), :any_of([])]), :discard_with_empty_none_of),
+    (:field("f", :matches("*")), :discard_with_only_stars),
+  ]
+
+  (slip, mistake) = each(slips)
+  for placed in rules_around(slip, [:move_to("A")]) {
+    expect refusal_among_others(placed)
+      == if has_discard(placed) { InvalidRules.in_rule(1, "r", mistake) } else { none }
+    expect refusal_among_others(Rule { ..placed, then: placed.then + [Step.discard] })
+      == :in_rule(1, "r", mistake)
+  }
+}
+
+fn has_discard(checked: Rule) -> Bool { steps_of(checked).has(:discard) }
+
+// All of a rule's steps at any depth, and a `first_match` that stands for the rule itself.
+fn steps_of(checked: Rule) -> List<Step> {
+  steps_within(:first_match([Branch { when: checked.when, then: checked.then }]))
+}
+
+fn steps_within(step: Step) -> List<Step> {
+  branches_of(step).flat_map(branch => branch.then).flat_map(inner => steps_within(inner)) + [step]
+}
+
+fn branches_of(step: Step) -> List<Branch> {
+  if step is :first_match(branches) { branches } else { [] }
+}
+
+test "a sound condition is accepted wherever it is" {
+  sound = each(
+    Condition.any_of([]),
+    Condition.has_label(" a "),
+    Condition.field("f", :equals("")),
+    Condition.field("f", :contains(" ")),
+    Condition.field("f", :matches("")),
+    Condition.field("f", :below(F64.infinity())),
+  )
+
+  steps: List<Step> = [
+    :move_to("Grün"),
+    :copy_to("Grün"),
+    :copy_to("Grun"),
+    :move_to("Inbox"),
+    :copy_to("Inbox"),
+  ]
+  for placed in rules_around(sound, steps) { expect refusal_among_others(placed) is none }
+}
+
+// Names.
+
+test "every rule needs a name of its own" {
+  expect refusal_of([rule("\u{a0}", [])]) == :in_rule(0, "\u{a0}", :blank_rule_name)
+  expect refusal_of([rule("a", []), rule("b", []), rule("a", [])])
+    == :in_rule(2, "a", :repeated_rule_name)
+}
+
+// Each way that a rule can have a name in it, and the mistake if that name is blank.
+fn uses_of(name: Str) -> List<(Rule, Mistake)> {
+  template = "\{{name}}"
+  blank_slot = Mistake.bad_template(template, :blank_field_name)
+  [
+    (rule(name, []), :blank_rule_name),
+    (rule("r", [:label(name)]), :blank_label),
+    (rule("r", [], when: :has_label(name)), :blank_label),
+    (rule("r", [], when: :field(name, :exists)), :blank_field_name),
+    (rule("r", [:label_filled(template)]), blank_slot),
+    (rule("r", [:move_to_filled(template)]), blank_slot),
+    (rule("r", [:copy_to_filled(template)]), blank_slot),
+  ]
+}
+
+test "a name that can't be seen is refused as blank" {
+  (named, mistake) = each(uses_of(each("\u{200b}", " \u{feff}")))
+  expect refusal_of([named]) == :in_rule(0, named.name, mistake)
+}
+
+test "a name is blank just when it has only whitespace and invisible characters" (seed: u64) {
+  var rng = random.new(seed)
+  unseen = spaces + invisibles
+  for middle in ["", "a", "/", "\u{301}", "\u{34f}", "\u{2061}"] {
+    for (named, mistake) in uses_of(
+      draw_run(edit rng, unseen) + middle + draw_run(edit rng, unseen)
+    ) {
+      expect refusal_of([named])
+        == if middle == "" { InvalidRules.in_rule(0, named.name, mistake) } else { none }
+    }
+  }
+}
+
+test "an invisible character still makes another field's name" {
+  rules = [rule("r", [:move_to("Found")], when: :field("a\u{200b}", :exists))]
+  filer = Filer.new(RuleSet { default_place: "Inbox", rules })
+  expect filer.plan(Item { id: "1", fields: [("a", "x")] }).home == "Inbox"
+  expect filer.plan(Item { id: "1", fields: [("a\u{200b}", "x")] }).home == "Found"
+}
+
+// Places.
+
+expect refusal_of([], " ") == :blank_default_place
+
+test "a place can't be spelled two ways, even in two rules or if one is the default place" {
+  rules = [rule("a", [:move_to("Café")]), rule("b", [:copy_to("Café ")])]
+  expect refusal_of(rules) == :in_rule(1, "b", :place_spelled_two_ways("Café", "Café "))
+  expect refusal_of([rule("r", [:copy_to("GRÜN")])], "Grün")
+    == :in_rule(0, "r", :place_spelled_two_ways("Grün", "GRÜN"))
+}
+
+test "templates aren't checked for two spellings" {
+  steps: List<Step> = [:move_to(`A/{b}`), :move_to_filled(`a/{b}`), :copy_to_filled(`A/{B}/`)]
+  for placed in rules_around(:always, steps) { expect refusal_among_others(placed) is none }
+}
+
+// Discards.
+
+test "a discard of whatever is on an empty block list is accepted" {
+  expect refusal_of([rule("r", [:discard], when: :any_of([]))]) is none
+}
+
+// Messages.
+
+test "a refusal says which rule to mend" {
+  refusal = InvalidRules.in_rule(1, "b", :place_spelled_two_ways("Bills", "bills"))
+  expect "{refusal}"
+    == `rules[1] ("b") spells the place "Bills" as "bills": `
+      + "the first has U+0042 where the second has U+0062"
+}
+
+test "a refusal says which catch-all a discard has" {
+  expect "{InvalidRules.in_rule(0, "r", :discard_with_empty_none_of)}".starts_with(
+    `rules[0] ("r") has a discard, and a none_of with only empty lists`
+  )
+  expect "{InvalidRules.in_rule(0, "r", :discard_with_only_stars)}".starts_with(
+    `rules[0] ("r") has a discard, and a pattern of only stars`
+  )
+}
+
+test "a refusal quotes the template, and says what's wrong with it" {
+  expect "{InvalidRules.in_rule(0, "r", :bad_template(`{date|day}`, :unknown_part("day")))}"
+    == `rules[0] ("r") has the unknown part "day" in the template "{date|day}"`
 }
 
 test "a refusal of two spellings gives the codes where they first differ" {
@@ -23,7 +270,7 @@ test "a refusal of two spellings gives the codes where they first differ" {
     ("Bills/", "Bills", "the first has U+002F where the second ends"),
   )
 
-  expect message_for(first, second)
+  expect message_for([rule("r", [:move_to(first), :copy_to(second)])])
     == "rules[0] (\"r\") spells the place \"{first}\" as \"{second}\": {difference}"
 }
 
@@ -48,50 +295,6 @@ test "any two spellings are told apart in plain ASCII" (start: Text, rest: Text)
       second = start + if b == "" { "" } else { b + start }
       refusal = InvalidRules.in_rule(0, "r", :place_spelled_two_ways(first, second))
       expect "{refusal}".ends_with(": the first {words_for_a} where the second {words_for_b}")
-    }
-  }
-}
-
-// Each way that a rule can have a name in it, and the mistake if that name is blank.
-fn uses_of(name: Str) -> List<(Rule, Mistake)> {
-  template = "\{{name}}"
-  blank_slot = Mistake.bad_template(template, :blank_field_name)
-  [
-    (Rule { ..doing([]), name }, :blank_rule_name),
-    (doing([:label(name)]), :blank_label),
-    (Rule { ..doing([]), when: :has_label(name) }, :blank_label),
-    (Rule { ..doing([]), when: :field(name, :exists) }, :blank_field_name),
-    (doing([:label_filled(template)]), blank_slot),
-    (doing([:move_to_filled(template)]), blank_slot),
-    (doing([:copy_to_filled(template)]), blank_slot),
-  ]
-}
-
-test "a name that can't be seen is refused as blank" {
-  (rule, mistake) = each(uses_of(each("\u{200b}", " \u{feff}")))
-  expect refusal_of(rule) == :in_rule(0, rule.name, mistake)
-}
-
-test "an invisible character still makes another field's name" {
-  rule = Rule { name: "r", when: :field("a\u{200b}", :exists), then: [:move_to("Found")] }
-  filer = Filer.new(RuleSet { default_place: "Inbox", rules: [rule] })
-  expect filer.plan(Item { id: "1", fields: [("a", "x")] }).home == "Inbox"
-  expect filer.plan(Item { id: "1", fields: [("a\u{200b}", "x")] }).home == "Found"
-}
-
-const unseen = " \t\n\u{a0}\u{3000}\u{ad}\u{200b}\u{200c}\u{200d}\u{200e}\u{200f}\u{2060}\u{feff}"
-
-fn draw_unseen(edit rng: Rng) -> Text {
-  choices = unseen.char_list()
-  List.filled_by(rng.below(4), _ => "{choices[rng.below(choices.size)]}").join("")
-}
-
-test "a name is blank just when it has only whitespace and invisible characters" (seed: u64) {
-  var rng = random.new(seed)
-  for middle in ["", "a", "/", "\u{301}", "\u{34f}", "\u{2061}"] {
-    for (rule, mistake) in uses_of(draw_unseen(edit rng) + middle + draw_unseen(edit rng)) {
-      expect refusal_of(rule)
-        == if middle == "" { InvalidRules.in_rule(0, rule.name, mistake) } else { none }
     }
   }
 }
