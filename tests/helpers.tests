@@ -9,6 +9,10 @@ pub fn rule(name: Str, then: List<Step>, when: Condition = :always) -> Rule {
   Rule { name, when, then }
 }
 
+pub fn move_and_copy(first: Str, second: Str) -> List<Rule> {
+  [rule("a", [:move_to(first)]), rule("b", [:copy_to(second)])]
+}
+
 // The plan for one item, which has these fields and labels.
 pub fn plan_with(
   rules: List<Rule>,

@@ -41,12 +41,6 @@ test "an invisible character doesn't make another place" {
   )
 }
 
-test "a place that can't be seen is blank" {
-  blank = each("\u{feff} ", "\u{200b}")
-  expect plan_with([rule("a", :move_to(blank))]) fails :in_rule(0, "a", :blank_place)
-  expect plan_with([], blank) fails :blank_default_place
-}
-
 test "a place that's spelled one way is given as it was written" {
   plan = move_and_copy("Bills/", "Bills/")
   expect plan.destinations() == ["Bills/"]
@@ -138,14 +132,6 @@ test "no folder gets an item twice, and two folders both get it" (seed: u64) {
     expect move_and_copy(first, first).destinations() == [first]
     expect plan_with([], first).destinations() == [first]
   }
-}
-
-test "any mix of whitespace and invisible characters is a blank place" (seed: u64) {
-  var rng = random.new(seed)
-  blank = draw_run(edit rng, spaces + invisibles)
-  expect plan_with([], blank) fails :blank_default_place
-  expect refusal_of(blank, "Bills") == :in_rule(0, "a", :blank_place)
-  expect refusal_of("Bills", blank) == :in_rule(1, "b", :blank_place)
 }
 
 test "no other character in Unicode is ignored inside a place" {

@@ -1,10 +1,10 @@
 // What `Filer.new` refuses, and what it then says.
 
 import filing {
-  Branch, Condition, Filer, InvalidRules, Item, Mistake, Rule, RuleSet, Step, TemplateSlip,
+  Branch, Condition, Filer, InvalidRules, Item, Mistake, Plan, Rule, RuleSet, Step, TemplateSlip,
 }
 import random { Rng }
-import ./helpers { draw_run, invisibles, refusal_of, rule, spaces }
+import ./helpers { draw_run, invisibles, move_and_copy, plan_with, refusal_of, rule, spaces }
 
 fn message_for(
   rules: List<Rule>,
@@ -217,9 +217,23 @@ test "an invisible character still makes another field's name" {
   expect filer.plan(Item { id: "1", fields: [("a\u{200b}", "x")] }).home == "Found"
 }
 
-// Places.
+// Places. places.tests has which of them are spellings of one.
 
 expect refusal_of([], " ") == :blank_default_place
+
+test "a place that can't be seen is blank" {
+  blank = each("\u{feff} ", "\u{200b}")
+  expect refusal_of([rule("a", [:move_to(blank)])]) == :in_rule(0, "a", :blank_place)
+  expect refusal_of([], blank) == :blank_default_place
+}
+
+test "any mix of whitespace and invisible characters is a blank place" (seed: u64) {
+  var rng = random.new(seed)
+  blank = draw_run(edit rng, spaces + invisibles)
+  expect refusal_of([], blank) == :blank_default_place
+  expect refusal_of(move_and_copy(blank, "Bills")) == :in_rule(0, "a", :blank_place)
+  expect refusal_of(move_and_copy("Bills", blank)) == :in_rule(1, "b", :blank_place)
+}
 
 test "a place can't be spelled two ways, even in two rules or if one is the default place" {
   rules = [rule("a", [:move_to("Café")]), rule("b", [:copy_to("Café ")])]
@@ -233,10 +247,192 @@ test "templates aren't checked for two spellings" {
   for placed in rules_around(:always, steps) { expect refusal_among_others(placed) is none }
 }
 
-// Discards.
+test "a limit under 4 is refused, even with no template" {
+  limit = each(3, 0, -1, Int.min_value())
+  step = each(Step.move_to("Mail"), :move_to_filled(`Mail/{subject}`))
+  expect refusal_of([rule("file", [step])], max_slot_bytes: limit) == :slot_limit_too_small(limit)
+  expect "{InvalidRules.slot_limit_too_small(3)}"
+    == "max_slot_bytes is 3, and a limit under 4 is too small"
+}
+
+// Backslashes in patterns.
+
+fn protecting(pattern: Str) -> Rule {
+  rule("r", [:move_to("Kept")], when: :field("path", :matches(pattern)))
+}
+
+test "a backslash that escapes nothing is refused, even in a rule that only labels" {
+  pattern = each(`C:\Users\*`, `a\`, `a\\\b`)
+  moving = protecting(pattern)
+  branch = Branch { when: Condition.any_of([:always, moving.when]), then: [:label("a")] }
+  labeling = rule("r", [:first_match([branch])])
+  expect refusal_of([each(moving, labeling)]) == :in_rule(0, "r", :stray_backslash(pattern))
+}
+
+test "every short pattern is accepted just when it has no backslash but those of its escapes" {
+  tokens: List<Text> = [`\`, "*", "?", "a", "\u{301}"]
+  var patterns: List<Text> = [""]
+  for _ in 0..5 {
+    patterns = patterns.flat_map(pattern => tokens.map(token => pattern + token))
+    for pattern in patterns {
+      rest = pattern.replace(`\\`, "x").replace(`\*`, "x").replace(`\?`, "x")
+      expect (refusal_of([protecting(pattern)]) is none) == not rest.has('\\')
+    }
+  }
+}
+
+// Slips that are refused only in a rule that discards.
+
+fn plan_for_sender(rules: List<Rule>, sender: Str = "ann@example.com") -> Plan {
+  plan_with(rules, [("from", sender), ("subject", "Hello")])
+}
+
+fn strangers(when: Condition) -> Rule { Rule { name: "strangers", when, then: [:discard] } }
+
+fn search(pattern: Str) -> Rule {
+  branch = Branch { when: :field("subject", :matches(pattern)), then: [:discard] }
+  Rule { name: "search", when: :always, then: [:first_match([branch])] }
+}
+
+test "a discard of whatever isn't on an empty allow list is refused" {
+  when = each(
+    Condition.none_of([:any_of([])]),
+    Condition.all_of([:field("from", :exists), :none_of([:all_of([:any_of([])])])]),
+  )
+
+  expect plan_for_sender([strangers(when)]) fails :in_rule(
+    0,
+    "strangers",
+    :discard_with_empty_none_of,
+  )
+}
+
+test "a discard of whatever an empty search box finds is refused" {
+  expect plan_for_sender([search(each("**", "*"))]) fails :in_rule(
+    0,
+    "search",
+    :discard_with_only_stars,
+  )
+}
 
 test "a discard of whatever is on an empty block list is accepted" {
   expect refusal_of([rule("r", [:discard], when: :any_of([]))]) is none
+}
+
+test "a discard of whatever ends in a real star is accepted" {
+  expect plan_for_sender([search(`*\*`)]).destinations() == ["Inbox"]
+}
+
+test "a rule with no discard may have an empty list or a pattern of stars" {
+  plan = plan_for_sender([
+    Rule { name: "blocked", when: :any_of([]), then: [:discard] },
+    Rule { name: "rest", when: :none_of([:any_of([])]), then: [:move_to("Seen")] },
+    Rule { name: "titled", when: :field("subject", :matches("*")), then: [:label("t")] },
+  ])
+
+  expect plan.destinations() == ["Seen"] and plan.labels == ["t"]
+}
+
+test "an allow list may have an empty part beside one that isn't" {
+  allowing = strangers(:none_of([:any_of([]), :field("from", :ends_with("@example.com"))]))
+  expect plan_for_sender([allowing]).destinations() == ["Inbox"]
+  expect plan_for_sender([allowing], "bob@other.example").destinations() == []
+}
+
+// The harm of a discard, whatever form the slip takes.
+
+// Groups within groups, as a form sends them when none of its lists has been filled in.
+fn draw_empty_lists(edit rng: Rng, depth: Int) -> Condition {
+  if depth == 0 { return :any_of([]) }
+  draw_group(edit rng, List.filled_by(rng.below(3), _ => draw_empty_lists(edit rng, depth - 1)))
+}
+
+test "a rule whose lists are all empty never discards an item" (seed: u64) {
+  var rng = random.new(seed)
+  for depth in 0..5 {
+    plan = plan_for_sender([strangers(draw_empty_lists(edit rng, depth))]) catch _ { continue }
+    expect plan.home == "Inbox"
+  }
+}
+
+test "a discard by a pattern is refused just when no value could escape it" {
+  pieces: List<Text> = ["", "*", "?", `\`, "a", " ", "\u{200b}", "＊"]
+  when = Condition.field("from", :matches("{each(pieces)}{each(pieces)}{each(pieces)}"))
+  mover = Rule { name: "mover", when, then: [:move_to("Found")] }
+  catches_all = ["", "x"].all(
+    sender => plan_for_sender([mover], sender).home == "Found"
+  ) catch refusal {
+    expect refusal is :in_rule(0, "mover", :stray_backslash(_))
+    expect plan_for_sender([strangers(when)]) fails :in_rule(0, "strangers", :stray_backslash(_))
+    return
+  }
+
+  expect (refusal_of([strangers(when)]) is not none) == catches_all
+}
+
+// Discards in rules of any shape, against a model that lists all that's in them.
+
+test "a rule is refused just when it has a discard and a slip, wherever each is" (seed: u64) {
+  var rng = random.new(seed)
+  for _ in 0..20 {
+    drawn = Rule {
+      name: "r",
+      when: draw_risky_condition(edit rng, 3),
+      then: draw_risky_steps(edit rng, 3),
+    }
+
+    conditions = steps_of(drawn)
+      .flat_map(step => branches_of(step))
+      .flat_map(branch => conditions_within(branch.when))
+    expect (refusal_of([drawn]) is not none)
+      == (has_discard(drawn) and conditions.any(one => is_slip(one)))
+  }
+}
+
+fn is_slip(condition: Condition) -> Bool {
+  has_test = conditions_within(condition).any(one => one is :always | :has_label(_) | :field(_, _))
+  (condition is :none_of(_) and not has_test) or condition is :field(_, :matches("*" | "***"))
+}
+
+fn conditions_within(condition: Condition) -> List<Condition> {
+  :all_of(parts) | :any_of(parts) | :none_of(parts) = condition else return [condition]
+  parts.flat_map(part => conditions_within(part)) + [condition]
+}
+
+fn draw_group(edit rng: Rng, parts: List<Condition>) -> Condition {
+  match rng.below(3) {
+    0 if parts.size > 0 => :all_of(parts)
+    1 if parts.size > 0 => :none_of(parts)
+    else => :any_of(parts)
+  }
+}
+
+fn draw_risky_condition(edit rng: Rng, depth: Int) -> Condition {
+  patterns: List<Text> = ["*", "***", "", "*a*", `*\*`, "?*", "* "]
+  match rng.below(if depth == 0 { 5 } else { 10 }) {
+    0 => :always
+    1 => :has_label("*")
+    2 => :field("subject", :contains("*"))
+    3 => :field("subject", :matches(patterns[rng.below(patterns.size)]))
+    4 => :any_of([])
+    else => draw_group(
+      edit rng,
+      List.filled_by(rng.below(4), _ => draw_risky_condition(edit rng, depth - 1)),
+    )
+  }
+}
+
+fn draw_risky_steps(edit rng: Rng, depth: Int) -> List<Step> {
+  List.filled_by(rng.below(4), _ => match rng.below(if depth == 0 { 4 } else { 7 }) {
+    0 => Step.discard
+    1 => Step.stop
+    2 => Step.abort("no")
+    3 => Step.move_to("Seen")
+    else => Step.first_match(List.filled_by(rng.below(3), _ => Branch {
+      when: draw_risky_condition(edit rng, 2),
+      then: draw_risky_steps(edit rng, depth - 1),
+    }))
+  })
 }
 
 // Messages.
@@ -297,4 +493,10 @@ test "any two spellings are told apart in plain ASCII" (start: Text, rest: Text)
       expect "{refusal}".ends_with(": the first {words_for_a} where the second {words_for_b}")
     }
   }
+}
+
+test "a refusal quotes the pattern, and says how to write a real backslash" {
+  expect message_for([protecting(`C:\Users\*`)])
+    == `rules[0] ("r") has a backslash that escapes nothing in the pattern "C:\Users\*". `
+      + "Write two backslashes for a real one"
 }

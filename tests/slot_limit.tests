@@ -1,6 +1,6 @@
 // The limit on how many bytes of a place a slot fills in, as a user sees it.
 
-import filing { Branch, Decision, Filer, InvalidRules, Plan, RuleSet, Step }
+import filing { Branch, Decision, Plan, RuleSet, Step }
 import json
 import random
 import ./helpers { Fields, plan_with, rule }
@@ -63,14 +63,6 @@ test "each slot is counted alone, also in a copy and in a branch" {
   step = each(copying, :first_match([Branch { when: :always, then: [copying] }]))
   fields: Fields = [("from", "Ann <ann@Bank.Example>"), ("date", "2026-12-31")]
   expect limited_plan(4, [step], fields).destinations() == ["Inbox", "bank/202612"]
-}
-
-test "a limit under 4 is refused, even with no template" {
-  limit = each(3, 0, -1, Int.min_value())
-  step = each(Step.move_to("Mail"), :move_to_filled(`Mail/{subject}`))
-  expect Filer.new(rule_set_with(limit, [step])) fails :slot_limit_too_small(limit)
-  expect "{InvalidRules.slot_limit_too_small(3)}"
-    == "max_slot_bytes is 3, and a limit under 4 is too small"
 }
 
 test "a limit is saved, and a rule set that has none is saved and read as before" {
