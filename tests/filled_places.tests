@@ -1,7 +1,10 @@
 // Moves and copies to places that are filled in from the item, as a user sees them.
 
 import filing { Branch, Decision, Failure, Filer, Item, Plan, Preview, Rule, RuleSet, Step }
-import ./helpers { Fields, plan_with, rule }
+import random
+import unicode
+import ./folder_model { draw_folder, folder_names, spell_above }
+import ./helpers { Fields, draw_run, invisibles, plan_with, rule }
 
 test "an item is filed by its client and its date" {
   rules = [rule("file", [:move_to_filled(`Clients/{client}/{date|year}-{date|month}`)])]
@@ -169,4 +172,82 @@ test "braces in a plain step are plain text" {
   text = each(`Clients/{client}`, `{{`, `}`)
   plan = plan_with([rule("file", [:move_to(text), :label(text)])], [("client", "Acme")])
   expect plan.destinations() == [text] and plan.labels == [text]
+}
+
+// The harms, when a stranger writes the value.
+
+test "no folder gets an item twice when it's filled in, and two folders both get it" (seed: u64) {
+  var rng = random.new(seed)
+  for first_row in 0..folder_names.size {
+    folder = draw_folder(edit rng, first_row)
+    other = if rng.below(3) == 0 { folder } else { draw_folder(edit rng, first_row) }
+    first = spell_above(edit rng, folder)
+    second = spell_above(edit rng, other)
+    move = if rng.below(2) == 0 {
+      Step.move_to("{first}Café")
+    } else {
+      :move_to_filled("{first}\{a}")
+    }
+
+    steps: List<Step> = [move, :copy_to_filled("{second}\{b}/")]
+    plan = plan_with([rule("r", steps)], [("a", "Café"), ("b", " CA\u{200b}FE\u{301}")])
+    expect plan.destinations()
+      == if folder == other { ["{first}Café"] } else { ["{first}Café", "{second}CAFÉ/"] }
+  }
+}
+
+// The levels that a path has for storage that ignores invisible characters and outer whitespace.
+fn levels_of(place: Str) -> List<Text> {
+  var visible: Text = place
+  for invisible in invisibles { visible = visible.replace(invisible, "") }
+  visible.replace(`\`, "/").split('/').map(level => unicode.trim(level))
+}
+
+test "a slot never adds, removes or climbs a level" (seed: u64) {
+  var rng = random.new(seed)
+  awkward: List<Text> = [
+    ".",
+    ".",
+    ".",
+    "..",
+    "/",
+    `\`,
+    "@",
+    ">",
+    " ",
+    "\n",
+    "\u{0}",
+    "\u{200b}",
+    "\u{a0}",
+    "\u{301}\u{302}",
+  ]
+  limits: List<Int?> = [none, 4, 5]
+  limit = each(limits)
+  for slots in [`{a}`, `{a}{b}`, `.{a}`, `{a}.`, `{a|domain}`, `{a|lower} `, `{a?..}`] {
+    a = draw_run(edit rng, awkward) + draw_run(edit rng, awkward + invisibles)
+    rules = [rule("r", [:move_to_filled("Top/{slots}/In")])]
+    plan = plan_with(rules, [("a", a), ("b", draw_run(edit rng, awkward))], max_slot_bytes: limit)
+    if plan.failure is not none {
+      expect plan.destinations() == ["Inbox"]
+    } else {
+      expect levels_of(plan.home else "") is ["Top", level, "In"]
+        and level.chars.any(c => c != '.' and not c.is_space())
+    }
+  }
+}
+
+test "in all of Unicode, a slot replaces just the slashes and the control characters" {
+  set_time_limit(120s)
+  rules = [rule("r", [:move_to_filled(`{a}`)])]
+  filer = Filer.new(RuleSet { default_place: "Inbox", rules })
+  for code in 0..=0x10ffff {
+    c = Char.of(u32(code)) else continue
+    home = filer.plan(Item { id: "1", fields: [("a", "1{c}2")] }).home
+    if c is '/' | '\\' or unicode.category(c) is :control {
+      expect home == "1_2"
+    } else {
+      expect home == if invisibles.has("{c}") { "12" } else { unicode.nfc("1{c}2") }
+      expect home is some(place) and not place.has('/') and not place.has('\\')
+    }
+  }
 }

@@ -2,6 +2,7 @@
 // they all have to agree.
 
 import filing { Condition, Failure, FieldTest, Filer, Item, Plan, Rule, RuleSet, Step }
+import ./helpers { invisibles, plan_with, rule }
 
 // The spellings in a row are one name, and each row is a different name.
 const names: List<List<Text>> = [
@@ -154,4 +155,24 @@ test "a failure names the field in lower case, and doesn't quote its value" {
   failure = plan_for(item, [], :field(" HÖHE", :above(1.0))).failure else panic("it's no number")
   expect failure == Failure { rule: "later", cause: :not_a_number("höhe") }
   expect "{failure}" == `rule "later" failed: the field "höhe" isn't a number`
+}
+
+test "slashes and invisible characters count in a rule's name, a field's name and a value" {
+  mark = each(["/"] + invisibles)
+  rules: List<Rule> = [
+    rule("name{mark}", []),
+    rule("name", [:discard], when: :field("subject{mark}", :exists)),
+    rule("value", [:discard], when: :field("subject", :equals("Hello{mark}"))),
+    rule("/", [:discard], when: :field("/", :exists)),
+  ]
+
+  expect plan_with(rules, [("subject", "Hello")]).home == "Inbox"
+}
+
+test "a slash counts in a label" {
+  expect plan_with([rule("r", [:label("a"), :label("a/"), :label("/")])]).labels == ["a", "a/", "/"]
+}
+
+test "no invisible character counts in a label" {
+  expect plan_with([rule("r", [:label("a"), :label("a{each(invisibles)}")])]).labels == ["a"]
 }
