@@ -1,6 +1,8 @@
 // What the tests share. These call the package as a user does.
 
-import filing { Condition, Filer, InvalidRules, Item, Plan, Precedence, Rule, RuleSet, Step }
+import filing {
+  Condition, FieldTest, Filer, InvalidRules, Item, Plan, Precedence, Rule, RuleSet, Step,
+}
 import random { Rng }
 
 pub type Fields = List<(Text, Text)>
@@ -26,6 +28,17 @@ pub fn plan_with(
   filer.plan(Item { id: "1", fields, labels })
 }
 
+// Whether a rule with this condition runs for the item. It fails as that rule does.
+pub fn holds(when: Condition, fields: Fields = [], labels: List<Text> = []) -> Bool {
+  plan = plan_with([rule("r", [:move_to("Found")], when: when)], fields, labels)
+  if plan.failure is some(failure) { fail failure.cause }
+  plan.home == "Found"
+}
+
+pub fn passes(field_test: FieldTest, value: Str) -> Bool {
+  holds(:field("f", field_test), [("f", value)])
+}
+
 // Why `Filer.new` refuses the rules, or none if it accepts them.
 pub fn refusal_of(
   rules: List<Rule>,
@@ -49,6 +62,26 @@ pub const invisibles: List<Text> = [
 ]
 
 pub const spaces: List<Text> = [" ", "\t", "\n", "\u{a0}", "\u{3000}"]
+
+// The spellings in a row are one name, and each row is a different name.
+const names: List<List<Text>> = [
+  ["grün", "GRÜN", "Gru\u{308}n", " grün\t", "\u{a0}GRU\u{308}N\u{3000}"],
+  ["grun", "GRUN "],
+  ["gr ün"],
+  ["Straße", "STRASSE"],
+  ["οδος", "ΟΔΟΣ"],
+]
+
+pub data NamePair { first: Text, second: Text, is_one_name: Bool }
+
+// Each spelling of a label or a field's name, with each other one.
+pub fn name_pairs() -> List<NamePair> {
+  names.flat_map(row => row.flat_map(first => names.flat_map(other => other.map(second => NamePair {
+    first,
+    second,
+    is_one_name: row == other,
+  }))))
+}
 
 pub fn draw(edit rng: Rng, choices: [Text]) -> Text { choices[rng.below(choices.size)] }
 

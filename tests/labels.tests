@@ -1,15 +1,44 @@
-// Labels that differ only in invisible characters, as a user sees them.
+// Which labels are one, as a user sees it. A label is keyed in several places, and they all have to
+// agree.
 
-import filing { Filer, Item, Plan, Rule, RuleSet, Step }
+import filing { Rule, Step }
 import random { Rng }
+import ./helpers { draw_run, holds, invisibles, name_pairs, plan_with, rule }
+
+test "a later rule sees an added label, however either spells it" {
+  pair = each(name_pairs())
+  later = rule("later", [:move_to("Found")], when: :has_label(pair.second))
+  plan = plan_with([rule("earlier", [:label(pair.first)]), later])
+  expect (plan.home == "Found") == pair.is_one_name
+}
+
+test "a rule sees the item's own label, however either spells it" {
+  pair = each(name_pairs())
+  expect holds(:has_label(pair.second), labels: [pair.first]) == pair.is_one_name
+}
+
+test "a label isn't added again in another spelling" {
+  pair = each(name_pairs())
+  added: List<Text> = if pair.is_one_name { [] } else { [pair.second] }
+  twice = plan_with([rule("r", [:label(pair.first), :label(pair.second)])])
+  expect twice.labels == [pair.first] + added
+
+  had = plan_with([rule("r", [:label(pair.second)])], labels: [pair.first])
+  expect had.labels == added
+}
+
+test "a slash counts in a label" {
+  expect plan_with([rule("r", [:label("a"), :label("a/"), :label("/")])]).labels == ["a", "a/", "/"]
+}
+
+// Invisible characters.
+
+test "no invisible character counts in a label" {
+  expect plan_with([rule("r", [:label("a"), :label("a{each(invisibles)}")])]).labels == ["a"]
+}
 
 const joined_team = "Team \u{1f469}\u{200d}\u{1f4bb}"
 const cleaned_team = "Team \u{1f469}\u{1f4bb}"
-
-fn plan_with(rules: List<Rule>, team: Str, labels: List<Text> = []) -> Plan {
-  item = Item { id: "1", fields: [("team", team), ("subject", "tax re\u{ad}turn")], labels }
-  Filer.new(RuleSet { default_place: "Inbox", rules }).plan(item)
-}
 
 fn team_rules(team: Str) -> List<Rule> {
   [
@@ -21,30 +50,24 @@ fn team_rules(team: Str) -> List<Rule> {
 
 test "a filled label is found by the text that it was filled from" {
   (team, label) = each((joined_team, cleaned_team), ("نامه\u{200c}ها", "نامهها"))
-  plan = plan_with(team_rules(team), team)
+  plan = plan_with(team_rules(team), [("team", team)])
   expect plan.home == "Work" and plan.labels == [label]
-  expect plan_with(team_rules(team), "Team").home is none
+  expect plan_with(team_rules(team), [("team", "Team")]).home is none
 }
 
 test "an item that has a label with a joiner doesn't get it again" {
-  plan = plan_with(team_rules(joined_team), joined_team, [joined_team])
+  plan = plan_with(team_rules(joined_team), [("team", joined_team)], [joined_team])
   expect plan.home == "Work" and plan.labels.is_empty() and plan.decisions[0].outcome is :already_so
 }
 
 test "a filled label merges with a plain one, which keeps its invisible characters" {
-  rule = Rule { name: "tag", when: :always, then: [:label(joined_team), :label_filled(`{team}`)] }
-  plan = plan_with([rule], joined_team)
+  tag = rule("tag", [:label(joined_team), :label_filled(`{team}`)])
+  plan = plan_with([tag], [("team", joined_team)])
   expect plan.labels == [joined_team] and plan.decisions[1].outcome == :merged("tag")
 }
 
 test "an invisible character hides neither a label's whitespace nor its accent" {
-  rule = Rule { name: "file", when: :has_label("CAF\u{c9}"), then: [:move_to("Work")] }
-  expect plan_with([rule], "", ["\u{200b} Cafe\u{ad}\u{301}"]).home == "Work"
-}
-
-test "a test on a value still sees invisible characters" {
-  rule = Rule { name: "file", when: :field("subject", :contains("tax return")), then: [:discard] }
-  expect plan_with([rule], "").home == "Inbox"
+  expect holds(:has_label("CAF\u{c9}"), labels: ["\u{200b} Cafe\u{ad}\u{301}"])
 }
 
 // The model starts from a label and spells it at random, so it never has to read a spelling.
@@ -60,15 +83,9 @@ const spellings: List<List<Text>> = [
   [cleaned_team],
 ]
 
-const invisibles = "\u{ad}\u{200b}\u{200c}\u{200d}\u{200e}\u{200f}\u{2060}\u{feff}".char_list()
-
-fn draw_invisibles(edit rng: Rng) -> Text {
-  List.filled_by(rng.below(3), _ => "{invisibles[rng.below(invisibles.size)]}").join("")
-}
-
-fn spell(edit rng: Rng, row: [Text]) -> Text {
-  var spelling = draw_invisibles(edit rng)
-  for c in row[rng.below(row.size)].chars { spelling.add("{c}{draw_invisibles(edit rng)}") }
+fn spell_label(edit rng: Rng, row: [Text]) -> Text {
+  var spelling = draw_run(edit rng, invisibles)
+  for c in row[rng.below(row.size)].chars { spelling.add("{c}{draw_run(edit rng, invisibles)}") }
   spelling
 }
 
@@ -76,8 +93,8 @@ test "invisible characters never hide a label, or get it added twice" (seed: u64
   var rng = random.new(seed)
   for row in spellings {
     for other in spellings {
-      first = spell(edit rng, row)
-      second = spell(edit rng, other)
+      first = spell_label(edit rng, row)
+      second = spell_label(edit rng, other)
 
       // The item gets the first label by a plain step, by a filled one, or by coming with it.
       ways: List<(List<Step>, List<Text>)> = [
@@ -92,7 +109,7 @@ test "invisible characters never hide a label, or get it added twice" (seed: u64
           Rule { name: "second", when: :always, then: [:label(second)] },
         ]
 
-        plan = plan_with(rules, first, own_labels)
+        plan = plan_with(rules, [("team", first)], own_labels)
         expect (plan.home == "Work") == (row == other)
         expect own_labels.size + plan.labels.size == if row == other { 1 } else { 2 }
       }

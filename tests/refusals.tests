@@ -1,8 +1,6 @@
 // What `Filer.new` refuses, and what it then says.
 
-import filing {
-  Branch, Condition, Filer, InvalidRules, Item, Mistake, Plan, Rule, RuleSet, Step, TemplateSlip,
-}
+import filing { Branch, Condition, InvalidRules, Mistake, Plan, Rule, Step, TemplateSlip }
 import random { Rng }
 import ./helpers { draw_run, invisibles, move_and_copy, plan_with, refusal_of, rule, spaces }
 
@@ -208,13 +206,6 @@ test "a name is blank just when it has only whitespace and invisible characters"
         == if middle == "" { InvalidRules.in_rule(0, named.name, mistake) } else { none }
     }
   }
-}
-
-test "an invisible character still makes another field's name" {
-  rules = [rule("r", [:move_to("Found")], when: :field("a\u{200b}", :exists))]
-  filer = Filer.new(RuleSet { default_place: "Inbox", rules })
-  expect filer.plan(Item { id: "1", fields: [("a", "x")] }).home == "Inbox"
-  expect filer.plan(Item { id: "1", fields: [("a\u{200b}", "x")] }).home == "Found"
 }
 
 // Places. places.tests has which of them are spellings of one.

@@ -1,69 +1,7 @@
-// How names and values are compared, as a user sees it. Each name is keyed in several places, and
-// they all have to agree.
+// How values are compared, as a user sees it.
 
-import filing { Condition, Failure, FieldTest, Filer, Item, Plan, Rule, RuleSet, Step }
-import ./helpers { invisibles, plan_with, rule }
-
-// The spellings in a row are one name, and each row is a different name.
-const names: List<List<Text>> = [
-  ["grün", "GRÜN", "Gru\u{308}n", " grün\t", "\u{a0}GRU\u{308}N\u{3000}"],
-  ["grun", "GRUN "],
-  ["gr ün"],
-  ["Straße", "STRASSE"],
-  ["οδος", "ΟΔΟΣ"],
-]
-
-data Pair { first: Text, second: Text, is_one_name: Bool }
-
-fn pairs() -> List<Pair> {
-  names.flat_map(row => row.flat_map(first => names.flat_map(other => other.map(second => Pair {
-    first,
-    second,
-    is_one_name: row == other,
-  }))))
-}
-
-fn plan_for(item: Item, earlier: List<Step>, when: Condition) -> Plan {
-  rules: List<Rule> = [
-    Rule { name: "earlier", when: :always, then: earlier },
-    Rule { name: "later", when, then: [:move_to("Found")] },
-  ]
-
-  Filer.new(RuleSet { default_place: "Inbox", rules }).plan(item)
-}
-
-fn finds(item: Item, when: Condition) -> Bool { plan_for(item, [], when).home == "Found" }
-
-fn passes(field_test: FieldTest, value: Str) -> Bool {
-  finds(Item { id: "1", fields: [("f", value)] }, :field("f", field_test))
-}
-
-test "a later rule sees an added label, however either spells it" {
-  pair = each(pairs())
-  plan = plan_for(Item { id: "1" }, [:label(pair.first)], :has_label(pair.second))
-  expect (plan.home == "Found") == pair.is_one_name
-}
-
-test "a rule sees the item's own label, however either spells it" {
-  pair = each(pairs())
-  expect finds(Item { id: "1", labels: [pair.first] }, :has_label(pair.second)) == pair.is_one_name
-}
-
-test "a rule finds a field, however either spells its name" {
-  pair = each(pairs())
-  item = Item { id: "1", fields: [(pair.first, "x")] }
-  expect finds(item, :field(pair.second, :equals("x"))) == pair.is_one_name
-}
-
-test "a label isn't added again in another spelling" {
-  pair = each(pairs())
-  added: List<Text> = if pair.is_one_name { [] } else { [pair.second] }
-  twice = plan_for(Item { id: "1" }, [:label(pair.first), :label(pair.second)], :always)
-  expect twice.labels == [pair.first] + added
-
-  had = plan_for(Item { id: "1", labels: [pair.first] }, [:label(pair.second)], :always)
-  expect had.labels == added
-}
+import filing { Failure, FieldTest }
+import ./helpers { passes, plan_with, rule }
 
 test "a value keeps the whitespace at its ends, and so does the text that it's tested with" {
   space = each(" ", "\t", "\n", "\u{a0}")
@@ -94,7 +32,8 @@ test "every test on text ignores case and the encoding of accents, but not accen
 test "a letter is the same however it's encoded, and isn't one that only looks like it" {
   expect passes(:equals("İ"), "I\u{307}") and passes(:equals("k"), "\u{212a}")
   expect not passes(:equals("m2"), "m²")
-  expect passes(:above(1.0), "2") and not passes(:above(1.0), "10²")
+  expect passes(:above(1.0), "2")
+  expect passes(:above(1.0), "10²") fails :not_a_number("f")
 }
 
 test "a search doesn't find a letter without its accent, whatever the letter" {
@@ -151,28 +90,12 @@ test "longer numbers are rounded, and :equals still tells them apart" {
 }
 
 test "a failure names the field in lower case, and doesn't quote its value" {
-  item = Item { id: "1", fields: [("Höhe", "secret")] }
-  failure = plan_for(item, [], :field(" HÖHE", :above(1.0))).failure else panic("it's no number")
+  rules = [rule("later", [:move_to("Found")], when: :field(" HÖHE", :above(1.0)))]
+  failure = plan_with(rules, [("Höhe", "secret")]).failure else panic("it's no number")
   expect failure == Failure { rule: "later", cause: :not_a_number("höhe") }
   expect "{failure}" == `rule "later" failed: the field "höhe" isn't a number`
 }
 
-test "slashes and invisible characters count in a rule's name, a field's name and a value" {
-  mark = each(["/"] + invisibles)
-  rules: List<Rule> = [
-    rule("name{mark}", []),
-    rule("name", [:discard], when: :field("subject{mark}", :exists)),
-    rule("value", [:discard], when: :field("subject", :equals("Hello{mark}"))),
-    rule("/", [:discard], when: :field("/", :exists)),
-  ]
-
-  expect plan_with(rules, [("subject", "Hello")]).home == "Inbox"
-}
-
-test "a slash counts in a label" {
-  expect plan_with([rule("r", [:label("a"), :label("a/"), :label("/")])]).labels == ["a", "a/", "/"]
-}
-
-test "no invisible character counts in a label" {
-  expect plan_with([rule("r", [:label("a"), :label("a{each(invisibles)}")])]).labels == ["a"]
+test "a test on a value sees invisible characters" {
+  expect not passes(:contains("tax return"), "tax re\u{ad}turn")
 }
