@@ -1,9 +1,10 @@
 // Compares the tests on text with a model that works on lists of letters. The model never looks
 // inside a letter, so it can't take one apart.
 
-import filing { FieldTest, Filer, Item, Rule, RuleSet }
+import filing { Filer, Item, Rule, RuleSet }
 import random { Rng }
 import unicode
+import ./helpers { passes }
 
 // The spellings in a row are one letter, and each row is a different letter.
 const alphabet: List<List<Text>> = [
@@ -24,20 +25,14 @@ const alphabet: List<List<Text>> = [
 ]
 
 // A letter goes by its row in the alphabet.
-type Piece = any_text | any_letter | letter(Int)
+type Token = any_text | any_letter | letter(Int)
 
-fn passes(field_test: FieldTest, value: Str) -> Bool {
-  rules = [Rule { name: "r", when: :field("f", field_test), then: [:move_to("Found")] }]
-  item = Item { id: "1", fields: [("f", value)] }
-  Filer.new(RuleSet { default_place: "Inbox", rules }).plan(item).home == "Found"
-}
-
-fn model_fits(pieces: [Piece], word: [Int]) -> Bool {
-  first = pieces.first() else return word.is_empty()
+fn model_fits(tokens: [Token], word: [Int]) -> Bool {
+  first = tokens.first() else return word.is_empty()
   match first {
-    :any_text => model_fits(pieces[1..], word) or (word.size > 0 and model_fits(pieces, word[1..]))
-    :any_letter => word.size > 0 and model_fits(pieces[1..], word[1..])
-    :letter(row) => word.first() == row and model_fits(pieces[1..], word[1..])
+    :any_text => model_fits(tokens[1..], word) or (word.size > 0 and model_fits(tokens, word[1..]))
+    :any_letter => word.size > 0 and model_fits(tokens[1..], word[1..])
+    :letter(row) => word.first() == row and model_fits(tokens[1..], word[1..])
   }
 }
 
@@ -46,18 +41,18 @@ fn draw_word(edit rng: Rng, first_row: Int, size: Int) -> List<Int> {
   List.filled_by(size, _ => (first_row + rng.below(3)) % alphabet.size)
 }
 
-fn spell(edit rng: Rng, word: [Int]) -> Text {
+fn spell_word(edit rng: Rng, word: [Int]) -> Text {
   word.map(row => alphabet[row][rng.below(alphabet[row].size)]).join("")
 }
 
-fn spell_pattern(edit rng: Rng, pieces: [Piece]) -> Text {
+fn spell_pattern(edit rng: Rng, tokens: [Token]) -> Text {
   var pattern = ""
-  for piece in pieces {
-    match piece {
+  for token in tokens {
+    match token {
       :any_text => pattern.add("*")
       :any_letter => pattern.add("?")
       :letter(row) => {
-        letter = spell(edit rng, [row])
+        letter = spell_word(edit rng, [row])
         if `*?\`.contains(letter) { pattern.add(`\`) }
         pattern.add(letter)
       }
@@ -71,14 +66,14 @@ test "a pattern matches by whole letters" (seed: u64) {
   var rng = random.new(seed)
   for first_row in 0..alphabet.size {
     word = draw_word(edit rng, first_row, rng.below(7))
-    pieces = draw_word(edit rng, first_row, rng.below(6)).map(row => match rng.below(4) {
-      0 => Piece.any_text
-      1 => Piece.any_letter
-      else => Piece.letter(row)
+    tokens = draw_word(edit rng, first_row, rng.below(6)).map(row => match rng.below(4) {
+      0 => Token.any_text
+      1 => Token.any_letter
+      else => Token.letter(row)
     })
 
-    expect passes(:matches(spell_pattern(edit rng, pieces)), spell(edit rng, word))
-      == model_fits(pieces, word)
+    expect passes(:matches(spell_pattern(edit rng, tokens)), spell_word(edit rng, word))
+      == model_fits(tokens, word)
   }
 }
 
@@ -88,16 +83,16 @@ test "a long pattern matches by whole letters" (seed: u64) {
   for first_row in 0..alphabet.size {
     block = draw_word(edit rng, first_row, 1 + rng.below(5))
     var word = List.filled_by(1 + rng.below(200), at => block[at % block.size])
-    var pieces = word.map(row => if rng.below(3) == 0 { Piece.any_letter } else { :letter(row) })
-    for _ in 0..rng.below(3) { pieces[rng.below(pieces.size)] = :any_text }
+    var tokens = word.map(row => if rng.below(3) == 0 { Token.any_letter } else { :letter(row) })
+    for _ in 0..rng.below(3) { tokens[rng.below(tokens.size)] = :any_text }
     if rng.below(2) == 0 { word[rng.below(word.size)] = first_row }
     if rng.below(4) > 0 {
-      pieces = [Piece.any_text] + pieces + [Piece.any_text]
+      tokens = [Token.any_text] + tokens + [Token.any_text]
       word = block + word + draw_word(edit rng, first_row, rng.below(3))
     }
 
-    expect passes(:matches(spell_pattern(edit rng, pieces)), spell(edit rng, word))
-      == model_fits(pieces, word)
+    expect passes(:matches(spell_pattern(edit rng, tokens)), spell_word(edit rng, word))
+      == model_fits(tokens, word)
   }
 }
 
@@ -106,14 +101,14 @@ test "a search finds whole letters" (seed: u64) {
   for first_row in 0..alphabet.size {
     word = draw_word(edit rng, first_row, rng.below(7))
     sought = draw_word(edit rng, first_row, 1 + rng.below(2))
-    value = spell(edit rng, word)
-    text = spell(edit rng, sought)
-    pieces = sought.map(row => Piece.letter(row))
-    rest: List<Piece> = [:any_text]
-    expect passes(:equals(text), value) == model_fits(pieces, word)
-    expect passes(:starts_with(text), value) == model_fits(pieces + rest, word)
-    expect passes(:ends_with(text), value) == model_fits(rest + pieces, word)
-    expect passes(:contains(text), value) == model_fits(rest + pieces + rest, word)
+    value = spell_word(edit rng, word)
+    text = spell_word(edit rng, sought)
+    tokens = sought.map(row => Token.letter(row))
+    rest: List<Token> = [:any_text]
+    expect passes(:equals(text), value) == model_fits(tokens, word)
+    expect passes(:starts_with(text), value) == model_fits(tokens + rest, word)
+    expect passes(:ends_with(text), value) == model_fits(rest + tokens, word)
+    expect passes(:contains(text), value) == model_fits(rest + tokens + rest, word)
   }
 }
 

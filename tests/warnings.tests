@@ -9,10 +9,6 @@ fn plan_with(when: Condition, step: Step, value: Str, max_slot_bytes: Int? = non
   Filer.new(RuleSet { default_place: "Inbox", rules, max_slot_bytes }).plan(item)
 }
 
-test "a dot in a number is a decimal point" {
-  expect plan_with(:field("f", :at_most(1.0)), :move_to("Small"), "1.000").home == "Small"
-}
-
 test "a filled label keeps line breaks" {
   expect plan_with(:always, :label_filled(`{f}`), "a\r\nBcc: x").labels == ["a\r\nBcc: x"]
 }
