@@ -2,13 +2,22 @@
 
 import filing { Failure, Plan }
 import random { Rng }
-import ./helpers { draw, plan_with, rule }
+import ./helpers { draw, label_for, plan_with, rule }
 
 fn filed_by_sender(template: Str, sender: Str) -> Plan {
   plan_with([rule("r", [:move_to_filled(template)])], [("from", sender)])
 }
 
 fn home_for(sender: Str) -> Text? { filed_by_sender(`From/{from|domain?unknown}`, sender).home }
+
+test "a domain follows an at sign, up to whitespace or the punctuation around an address" {
+  value = each("@Ü.Example", `"a@b" <c@Ü.Example>`, "a@Ü.Example (Ann)", "a@Ü.Example\u{a0}b")
+  expect label_for(`{a|domain}`, [("a", value)]) == "ü.example"
+  expect label_for(`{a|domain}`, [("a", "a@b@")]) == "b"
+
+  lacking = each("<a@>", "a@ b", `"a@b" <c@Ü.Example>x`)
+  expect label_for(`{a|domain}`, [("a", lacking)]) fails :missing_part("a")
+}
 
 test "mail is filed under the one domain that its addresses have" {
   sender = each(

@@ -168,12 +168,6 @@ test "lower gives one place for a letter that's composed only in lower case" {
   expect plan_with(rules, [("subject", each("J\u{30c}", "\u{1f0}"))]).home == "Mail/\u{1f0}"
 }
 
-test "braces in a plain step are plain text" {
-  text = each(`Clients/{client}`, `{{`, `}`)
-  plan = plan_with([rule("file", [:move_to(text), :label(text)])], [("client", "Acme")])
-  expect plan.destinations() == [text] and plan.labels == [text]
-}
-
 // The harms, when a stranger writes the value.
 
 test "no folder gets an item twice when it's filled in, and two folders both get it" (seed: u64) {

@@ -39,6 +39,13 @@ pub fn passes(field_test: FieldTest, value: Str) -> Bool {
   holds(:field("f", field_test), [("f", value)])
 }
 
+// A label shows what slots give, with nothing replaced. This fails as the rule does.
+pub fn label_for(template: Str, fields: Fields) -> Text {
+  plan = plan_with([rule("r", [:label_filled(template)])], fields)
+  if plan.failure is some(failure) { fail failure.cause }
+  plan.labels[0]
+}
+
 // Why `Filer.new` refuses the rules, or none if it accepts them.
 pub fn refusal_of(
   rules: List<Rule>,

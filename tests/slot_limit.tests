@@ -100,6 +100,11 @@ test "a cut place takes a plain place's spelling, even if that's longer" {
   expect limited_plan(5, steps, [("a", "Café Noir")]).destinations() == ["Cafe\u{301}/"]
 }
 
+test "a cut domain may look like another's" {
+  fields: Fields = [("f", "x@bank.example.evil.test")]
+  expect limited_plan(12, [:move_to_filled(`From/{f|domain}`)], fields).home == "From/bank.example"
+}
+
 // The model cuts a list of letters, so it never has to find where one ends.
 
 // Each letter as it's given, and as it is in a place.

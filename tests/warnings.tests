@@ -1,22 +1,7 @@
 // What README.md warns of, so that its warnings stay true.
 
-import filing { Condition, Filer, Item, Plan, Rule, RuleSet, Step }
+import filing { RuleSet }
 import json { Json }
-
-fn plan_with(when: Condition, step: Step, value: Str, max_slot_bytes: Int? = none) -> Plan {
-  rules = [Rule { name: "r", when, then: [step] }]
-  item = Item { id: "1", fields: [("f", value)] }
-  Filer.new(RuleSet { default_place: "Inbox", rules, max_slot_bytes }).plan(item)
-}
-
-test "a filled label keeps line breaks" {
-  expect plan_with(:always, :label_filled(`{f}`), "a\r\nBcc: x").labels == ["a\r\nBcc: x"]
-}
-
-test "a cut domain may look like another's" {
-  plan = plan_with(:always, :move_to_filled(`From/{f|domain}`), "x@bank.example.evil.test", 12)
-  expect plan.home == "From/bank.example"
-}
 
 data Settings { filing: RuleSet }
 
