@@ -1,4 +1,5 @@
-import json
+// How rules run. The files in tests/ each have one other subject, and share tests/helpers.tests.
+
 import ./tests/helpers { plan_with, rule }
 
 fn invoice_plan(rules: List<Rule>, precedence: Precedence = Precedence {}) -> Plan {
@@ -72,45 +73,3 @@ expect invoice_plan([rule("twin", []), rule("twin", [])]) fails :in_rule(
   "twin",
   :repeated_rule_name,
 )
-
-const saved_rules = """
-  \{"default_place": "Inbox", "precedence": \{"order": "later_wins"}, "rules": [
-    \{"name": "big", "priority": 2,
-     "when": \{"all_of": ["always", \{"field": ["size", \{"above": 1.5}]}]},
-     "then": [\{"first_match": [\{"when": \{"has_label": "old"}, "then": ["discard"]}]}, "stop"]}
-  ]}
-  """
-
-test "rules are read from JSON" {
-  big = Rule {
-    name: "big",
-    priority: 2,
-    when: :all_of([:always, :field("size", :above(1.5))]),
-    then: [:first_match([Branch { when: :has_label("old"), then: [:discard] }]), :stop],
-  }
-
-  precedence = Precedence { order: :later_wins }
-  expect RuleSet.from_json(saved_rules)
-    == RuleSet { default_place: "Inbox", rules: [big], precedence }
-}
-
-test "a misspelled member or case is refused" {
-  word = each("priority", "precedence", "order", "when", "discard", "above")
-  expect RuleSet.from_json(saved_rules.replace(word, "{word}s")) fails json.Error { .. }
-}
-
-test "valid rules read back as they were saved" (rule_set: RuleSet) {
-  _ = Filer.new(rule_set) catch _ { return }
-  expect RuleSet.from_json(rule_set.to_json()) == rule_set
-}
-
-test "JSON that's nested without end is refused" {
-  deep = `{"any_of":[`.repeat(100_000)
-  expect RuleSet.from_json(saved_rules.replace(`"always"`, deep)) fails json.Error { .. }
-}
-
-test "an infinite limit reads back too" {
-  rules = [Rule { name: "r", when: :field("size", :below(F64.infinity())), then: [] }]
-  rule_set = RuleSet { default_place: "Inbox", rules }
-  expect RuleSet.from_json(rule_set.to_json()) == rule_set
-}

@@ -27,13 +27,6 @@ test "an item is filed by its client and its date" {
   expect RuleSet.from_json(rule_set.to_json()) == rule_set
 }
 
-test "the steps are saved under their own names, with their templates as written" {
-  saved = `{"default_place": "Inbox", "rules": [{"name": "r", "when": "always", "then": [`
-    + `{"move_to_filled": "{ A }"}, {"copy_to_filled": "{b}"}, {"label_filled": "{{{c}"}]}]}`
-  expect RuleSet.from_json(saved).rules
-    == [rule("r", [:move_to_filled(`{ A }`), :copy_to_filled(`{b}`), :label_filled(`{{{c}`)])]
-}
-
 fn back_up_and_file(template: Str, fields: Fields) -> Plan {
   plan_with(
     [

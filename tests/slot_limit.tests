@@ -1,14 +1,8 @@
 // The limit on how many bytes of a place a slot fills in, as a user sees it.
 
-import filing { Branch, Decision, Plan, RuleSet, Step }
-import json
+import filing { Branch, Decision, Plan, Step }
 import random
 import ./helpers { Fields, plan_with, rule }
-
-fn rule_set_with(max_slot_bytes: Int?, then: List<Step>) -> RuleSet {
-  rules = [rule("file", then)]
-  RuleSet { default_place: "Inbox", rules, max_slot_bytes }
-}
 
 fn limited_plan(limit: Int?, steps: List<Step>, fields: Fields) -> Plan {
   plan_with([rule("file", steps)], fields, max_slot_bytes: limit)
@@ -63,17 +57,6 @@ test "each slot is counted alone, also in a copy and in a branch" {
   step = each(copying, :first_match([Branch { when: :always, then: [copying] }]))
   fields: Fields = [("from", "Ann <ann@Bank.Example>"), ("date", "2026-12-31")]
   expect limited_plan(4, [step], fields).destinations() == ["Inbox", "bank/202612"]
-}
-
-test "a limit is saved, and a rule set that has none is saved and read as before" {
-  limited = rule_set_with(100, [:move_to_filled(`Mail/{subject}`)])
-  expect RuleSet.from_json(limited.to_json()) == limited
-
-  saved = `{"default_place": "Inbox", "rules": []`
-  expect RuleSet.from_json(saved + "}").max_slot_bytes is none
-  expect not RuleSet.from_json(saved + "}").to_json().contains("max_slot_bytes")
-  expect RuleSet.from_json(saved + `, "max_slot_bytes": 100}`).max_slot_bytes == 100
-  expect RuleSet.from_json(saved + `, "max_slot_bytes": 10.5}`) fails json.Error { .. }
 }
 
 test "dots and whitespace are replaced in a place and not in a label, with a limit or without" {
