@@ -49,4 +49,5 @@ expect Preview.new(uploads(), []).places.is_empty()
 test "a batch that has an id twice is refused" {
   items = [upload("a", "0"), upload("b", "1"), upload("a", "2")]
   expect Preview.new(uploads(), items) fails RepeatedId { id: "a" }
+  expect "{RepeatedId { id: "m1" }}" == `two items have the id "m1"`
 }

@@ -48,6 +48,16 @@ test "a value with two domains, or with none in its last brackets, lacks the par
     and plan.failure == Failure { rule: "r", cause: :missing_part("from") }
 }
 
+test "what comes before the last angle brackets isn't read" {
+  expect home_for("e@evil.test <x@bank.example>") == "From/bank.example"
+}
+
+test "a repeated field gives the domain of its first value, or none" {
+  rules = [rule("r", [:move_to_filled(`From/{from|domain?unknown}`)])]
+  expect plan_with(rules, [("from", "a@x.com"), ("from", "b@y.org")]).home == "From/x.com"
+  expect plan_with(rules, [("from", "postmaster"), ("from", "a@x.com")]).home == "From/unknown"
+}
+
 // The model starts from the domains and writes a value around them, so it never has to read one.
 
 // The spellings in a row are one domain, which a slot gives as the first.

@@ -1,6 +1,6 @@
 // What a test on a number reads as one, as a user sees it.
 
-import filing { Failure }
+import filing { Failure, Plan }
 import ./helpers { holds, passes, plan_with, rule }
 
 test "numbers are compared by value" {
@@ -13,6 +13,20 @@ test "numbers are compared by value" {
 test "a value that isn't a finite number can't be compared with one" {
   value = each("", "12 kB", "1,000", "nan", "inf", "1e999")
   expect passes(:above(1.0), value) fails :not_a_number("f")
+}
+
+fn plan_for_number(value: Str) -> Plan {
+  plan_with([rule("r", [:move_to("Small")], when: :field("n", :at_most(3.0)))], [("n", value)])
+}
+
+test "a number may have a sign, and a dot at either end" {
+  expect plan_for_number(each("+3", "3.", ".5", "-0")).destinations() == ["Small"]
+}
+
+test "hexadecimal, an underscore and a digit that isn't ASCII fail the rule" {
+  plan = plan_for_number(each("0x1", "1_0", "\u{663}"))
+  expect plan.failure == Failure { rule: "r", cause: :not_a_number("n") }
+  expect plan.destinations() == ["Inbox"]
 }
 
 test "a raised digit isn't read as a digit" {

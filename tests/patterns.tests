@@ -27,3 +27,14 @@ test "an accent after a wildcard is only found at the start of a value, where it
 test "a * in a pattern doesn't take a letter's accent" {
   expect matches("ọkọ*", "ọkọ mi") and not matches("ọkọ*", "ọkọ\u{300} mi")
 }
+
+test "a pattern's start and end can't share a letter" {
+  expect matches("\u{e9}*\u{e9}", "\u{e9}\u{e9}") and not matches("\u{e9}*\u{e9}", "\u{e9}")
+}
+
+test "a real question mark is found in text that isn't ASCII" {
+  expect matches(`why\?*`, "Why? It\u{2019}s late")
+    and not matches(`why\?*`, "Why! It\u{2019}s late")
+}
+
+expect matches("*\u{e9}?b*", "\u{e9}\nb")

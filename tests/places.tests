@@ -24,6 +24,11 @@ test "an invisible character doesn't make another place" {
     == :in_rule(0, "a", :place_spelled_two_ways("Inbox", "In\u{200b}box"))
 }
 
+test "Turkish letters get no special case" {
+  plan = plan_with([rule("r", [:move_to("Işık"), :copy_to("IŞIK")])])
+  expect plan.destinations() == ["Işık", "IŞIK"]
+}
+
 test "a place that's spelled one way is given as it was written" {
   plan = plan_with(move_and_copy("Bills/", "Bills/"))
   expect plan.destinations() == ["Bills/"]

@@ -175,6 +175,10 @@ test "every rule needs a name of its own" {
     == :in_rule(2, "a", :repeated_rule_name)
 }
 
+test "rule names are compared exactly" {
+  expect refusal_of([rule("a", []), rule("a ", []), rule("A", [])]) is none
+}
+
 // Each way that a rule can have a name in it, and the mistake if that name is blank.
 fn uses_of(name: Str) -> List<(Rule, Mistake)> {
   template = "\{{name}}"
@@ -291,19 +295,11 @@ test "a discard of whatever isn't on an empty allow list is refused" {
     Condition.all_of([:field("from", :exists), :none_of([:all_of([:any_of([])])])]),
   )
 
-  expect plan_for_sender([strangers(when)]) fails :in_rule(
-    0,
-    "strangers",
-    :discard_with_empty_none_of,
-  )
+  expect refusal_of([strangers(when)]) == :in_rule(0, "strangers", :discard_with_empty_none_of)
 }
 
 test "a discard of whatever an empty search box finds is refused" {
-  expect plan_for_sender([search(each("**", "*"))]) fails :in_rule(
-    0,
-    "search",
-    :discard_with_only_stars,
-  )
+  expect refusal_of([search(each("**", "*"))]) == :in_rule(0, "search", :discard_with_only_stars)
 }
 
 test "a discard of whatever is on an empty block list is accepted" {
@@ -328,6 +324,15 @@ test "an allow list may have an empty part beside one that isn't" {
   allowing = strangers(:none_of([:any_of([]), :field("from", :ends_with("@example.com"))]))
   expect plan_for_sender([allowing]).destinations() == ["Inbox"]
   expect plan_for_sender([allowing], "bob@other.example").destinations() == []
+}
+
+test "of two catch-alls, the refusal is for the first" {
+  stars = Condition.field("f", :matches("*"))
+  empty = Condition.none_of([:any_of([])])
+  expect refusal_of([strangers(:all_of([stars, empty]))])
+    == :in_rule(0, "strangers", :discard_with_only_stars)
+  expect refusal_of([strangers(:all_of([empty, stars]))])
+    == :in_rule(0, "strangers", :discard_with_empty_none_of)
 }
 
 // The harm of a discard, whatever form the slip takes.
@@ -427,6 +432,24 @@ fn draw_risky_steps(edit rng: Rng, depth: Int) -> List<Step> {
 }
 
 // Messages.
+
+test "a refusal says what's wrong in plain words" {
+  expect message_for([], " ") == "the default place is blank"
+  expect message_for([rule("a", []), rule("a", [])])
+    == `rules[1] ("a") has the same name as an earlier rule`
+  expect message_for([rule("a", [], when: :all_of([]))])
+    == `rules[0] ("a") has an empty all_of or none_of, which every item would pass`
+  expect message_for([rule("a", [], when: :field("f", :contains("")))])
+    == `rules[0] ("a") looks for empty text, which every value would pass`
+  expect message_for([rule("a", [:move_to_filled(`{f`)])])
+    == `rules[0] ("a") has an unclosed slot in the template "{f"`
+}
+
+test "a refusal is for the default place, or else the first bad rule, before the limit" {
+  rules = [rule("a", [:label(" ")]), rule("b", [:move_to("")])]
+  expect message_for(rules, max_slot_bytes: 3) == `rules[0] ("a") names a blank label`
+  expect message_for(rules, " ", max_slot_bytes: 3) == "the default place is blank"
+}
 
 test "a refusal says which rule to mend" {
   refusal = InvalidRules.in_rule(1, "b", :place_spelled_two_ways("Bills", "bills"))

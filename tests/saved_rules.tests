@@ -65,6 +65,14 @@ test "a limit is saved, unless the rule set has none" {
   expect RuleSet.from_json(saved + `, "max_slot_bytes": 10.5}`) fails json.Error { .. }
 }
 
+test "a limit of null is no limit, and the defaults are saved in full" {
+  start = `{"default_place":"Inbox","rules":[{"name":"r","when":"always","then":[{"move_to_filled":"M/{s}"}]`
+  rule_set = RuleSet.from_json(start + `}],"max_slot_bytes":null}`)
+  expect rule_set.max_slot_bytes is none
+  expect rule_set.to_json()
+    == start + `,"priority":0}],"precedence":{"kind":"move_wins","order":"earlier_wins"}}`
+}
+
 data Settings { filing: RuleSet }
 
 Settings is Json
