@@ -7,20 +7,20 @@ must only panic explicitly
 
 import ./src/conditions
 import ./src/filer
+import ./src/mistakes
 import ./src/plan
 import ./src/precedence
 import ./src/preview
 import ./src/rules
 import ./src/templates
-import ./src/validation
 
 pub type Filer = filer.Filer
 pub type RuleSet = filer.RuleSet
 pub type Rule = rules.Rule
 pub type Step = rules.Step
 pub type Branch = rules.Branch
-pub type InvalidRules = validation.InvalidRules
-pub type Mistake = validation.Mistake
+pub type InvalidRules = mistakes.InvalidRules
+pub type Mistake = mistakes.Mistake
 pub type TemplateSlip = templates.TemplateSlip
 
 pub type Item = conditions.Item

@@ -1,12 +1,12 @@
 // Items, and the conditions that rules test them with.
 
 import unicode
-import ./letters
+import ./letters { contains, ends_with, starts_with }
 import ./meaning {
   Seen, answer_of, field_answer, first_value, folded, is_match, is_untestable, key_of, key_of_label,
 }
 import ./names { label_key }
-import ./patterns
+import ./patterns { matches }
 import ./templates { SlotText, cleaned }
 
 // A message, an upload, a task or anything else that gets filed.

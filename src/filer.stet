@@ -2,18 +2,18 @@
 
 import json { Json }
 import ./conditions { Facts, Item, UsedFields }
+import ./folder_names { SlotLimit }
 import ./meaning { Seen, asked_by, calls_for, mentions }
-import ./places { SlotLimit }
+import ./mistakes { InvalidRules }
 import ./plan { Plan, keep_after_failure, reconcile }
 import ./precedence { Precedence }
 import ./rules { PreparedRule, Rule, prepared_rules, rules_stand_for, run_rules }
 import ./spellings {
-  Spellings, changes_only_spellings, in_one_spelling, leaves_one_spelling, respelled,
+  Spellings, are_two_spellings, changes_only_spellings, in_one_spelling, leaves_one_spelling,
+  respelled,
 }
-import ./validation {
-  InvalidRules, are_two_spellings, are_valid, is_valid_limit, lists_places, validate,
-  validate_limit,
-}
+import ./validation { validate, validate_limit }
+import ./validity { are_valid, is_valid_limit, lists_places }
 
 pub data RuleSet {
   default_place: Text,

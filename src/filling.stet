@@ -3,8 +3,10 @@
 import time { Date }
 import unicode
 import ./conditions { Facts }
+import ./folder_names {
+  SlotLimit, levels_of, name_within, same_text_keeps_levels, stays_in_last_level,
+}
 import ./meaning { after_pieces, slot_filling }
-import ./places { SlotLimit, levels_of, name_within, same_text_keeps_levels, stays_in_last_level }
 import ./rules { Cause }
 import ./templates { Part, Piece, Slot, SlotText }
 

@@ -4,10 +4,10 @@
 import unicode
 import ./conditions { Condition, FieldTest, Item, fold, to_number }
 import ./filling { Target, part_of }
+import ./folder_names { SlotLimit, name_within }
 import ./letters { splits_letter }
 import ./names { without_invisible }
 import ./patterns { matches }
-import ./places { SlotLimit, name_within }
 import ./precedence { Action, Request }
 import ./rules { Branch, Cause, Failure, Rule, Step }
 import ./spellings { is_same_action }

@@ -2,11 +2,11 @@
 
 import ./conditions { Condition, Facts, Item, NotANumber, UsedFields }
 import ./filling { fill, reads_only }
+import ./folder_names { SlotLimit }
 import ./meaning {
   Progress, State, after_first_match, after_rule, after_rules, after_steps, fills, pieces_of,
   requests_of,
 }
-import ./places { SlotLimit }
 import ./precedence { Action, Request }
 import ./templates { Piece, Template, parse_template }
 

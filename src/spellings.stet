@@ -1,8 +1,24 @@
-// Gives each place in an item's requests one spelling, so that a plan can compare places exactly.
+// Which places are spellings of one place. Each place in an item's requests is given one spelling,
+// so that a plan can compare places exactly.
 
-import ./places { place_key }
+import unicode
+import ./names { is_invisible }
 import ./precedence { Action, Request }
-import ./validation { are_two_spellings, has_spelling, is_keyed, key_of_place }
+
+// Two places that aren't blank have the same key if they're spellings of one place. The key of "/"
+// is empty.
+internal fn place_key(place: Str) -> Text {
+  // Invisible characters go first, since one could hide a run of slashes, or part a letter from its
+  // accent.
+  var path = ""
+  for c in place.chars {
+    if is_invisible(c) or (c == '/' and path.ends_with("/")) { continue }
+    path.push_char(c)
+  }
+
+  (trimmed, _) = unicode.split_suffix_where(path, c => c == '/' or c.is_space())
+  unicode.name_key(trimmed)
+}
 
 // How each place was first spelled, by its `place_key`.
 internal type Spellings = Map<Text, Text>
@@ -39,7 +55,24 @@ fn settle(place: Text, plain: Spellings, edit filled: Spellings) -> Text {
   filled.get_or_insert(key, place)
 }
 
-// What one spelling means, for the claims. It's kept apart from the code that it checks.
+// What spellings mean, for the claims. It's kept apart from the code that it checks.
+
+// A proof allows that building the key may run out of memory. This has a value even then.
+internal spec fn key_of_place(place: Text) -> Text {
+  if place_key(place) returns _ { place_key(place) } else { place }
+}
+
+internal spec fn are_two_spellings(a: Text, b: Text) -> Bool {
+  a != b and key_of_place(a) == key_of_place(b)
+}
+
+internal spec fn is_keyed(spellings: Spellings) -> Bool {
+  every key, place in spellings { key == key_of_place(place) }
+}
+
+internal spec fn has_spelling(spellings: Spellings, place: Text) -> Bool {
+  spellings.get(key_of_place(place)) == place
+}
 
 internal spec fn in_one_spelling(requests: [Request], plain: Spellings) -> [Request] {
   opaque

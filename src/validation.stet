@@ -1,83 +1,17 @@
 // Refuses the slips in a rule set that could lose items, or make a plan ambiguous.
 
 import ./conditions { Condition, FieldTest }
+import ./folder_names { SlotLimit }
 import ./meaning { mentions }
-import ./names { is_blank, is_invisible }
-import ./places { SlotLimit, min_slot_limit, place_key }
+import ./mistakes { InvalidRules, Mistake }
+import ./names { is_blank }
 import ./rules { Branch, Rule, Step }
-import ./spellings { Spellings }
-import ./templates { TemplateSlip, parse_template }
-
-// `position` is that of the rule in its set, counting from 0.
-pub type InvalidRules =
-  | blank_default_place
-  | in_rule(position: Size, name: Text, mistake: Mistake)
-  | slot_limit_too_small(Int)
-
-pub type Mistake =
-  // A plan couldn't say which rule asked for an action.
-  | blank_rule_name
-  | repeated_rule_name
-  // These are what an unfinished form sends, and they'd send items nowhere or catch every item.
-  | blank_place
-  | blank_label
-  | blank_field_name
-  | empty_group
-  | empty_search_text
-  | limit_is_nan
-  // An empty allow list and an empty search box. A rule that has no discard may have these.
-  | discard_with_empty_none_of
-  | discard_with_only_stars
-  // Storage that takes them for one would get the item twice, and other storage needs both
-  // deliveries.
-  | place_spelled_two_ways(Text, Text)
-  | bad_template(Text, TemplateSlip)
-  // The pattern, such as C:\Users\*, would never match the path that it seems to name.
-  | stray_backslash(Text)
-
-InvalidRules is Shown {
-  fn text(self) -> Text {
-    match self {
-      :blank_default_place => "the default place is blank"
-      :in_rule(position, name, mistake) => "rules[{position}] (\"{name}\") {describe(mistake)}"
-      :slot_limit_too_small(limit) =>
-        "max_slot_bytes is {limit}, and a limit under {min_slot_limit} is too small"
-    }
-  }
-}
-
-fn describe(mistake: Mistake) -> Text {
-  match mistake {
-    :blank_rule_name => "has no name"
-    :repeated_rule_name => "has the same name as an earlier rule"
-    :blank_place => "names a blank place"
-    :blank_label => "names a blank label"
-    :blank_field_name => "names a blank field"
-    :empty_group => "has an empty all_of or none_of, which every item would pass"
-    :empty_search_text => "looks for empty text, which every value would pass"
-    :limit_is_nan => "compares a field with NaN"
-    :discard_with_empty_none_of =>
-      "has a discard, and a none_of with only empty lists in it, which could catch every item"
-    :discard_with_only_stars =>
-      "has a discard, and a pattern of only stars, which every value would pass"
-    :place_spelled_two_ways(first, second) =>
-      "spells the place \"{first}\" as \"{second}\": {describe_difference(first, second)}"
-    :bad_template(template, slip) => "has {slip} in the template \"{template}\""
-    :stray_backslash(pattern) =>
-      "has a backslash that escapes nothing in the pattern \"{pattern}\". "
-        + "Write two backslashes for a real one"
-  }
-}
-
-// Two spellings may look exactly alike, so this gives the codes of the characters.
-fn describe_difference(first: Str, second: Str) -> Text {
-  at = first.common_prefix(second).size
-  "the first {describe_position(first, at)} where the second {describe_position(second, at)}"
-}
-
-fn describe_position(spelling: Str, at: Size) -> Text {
-  (c, _) = spelling.bytes.decode_char(at) else return "ends"
-  "has U+{Int(c).hex(4).upper_ascii()}"
+import ./spellings { Spellings, are_two_spellings, has_spelling, is_keyed, place_key }
+import ./templates { parse_template }
+import ./validity {
+  are_sound, are_valid, branches_are_sound, branches_name_place, escapes_only_specials,
+  has_catch_all, is_only_groups, is_place, is_sound, lists_places, names_place, steps_are_sound,
+  steps_have_catch_all,
 }
 
 // Returns the spellings of the default place and of the places in plain moves and copies.
@@ -292,139 +226,4 @@ fn refuse_catch_all(condition: Condition) -> Bool fails Mistake {
 
 fn is_only_stars(pattern: Str) -> Bool {
   not pattern.is_empty() and pattern.bytes.all(byte => byte == '*')
-}
-
-// What a valid rule set is, for the claims. It's kept apart from the code that it checks.
-
-internal spec fn are_valid(default_place: Text, rules: [Rule]) -> Bool {
-  has_text(default_place) and are_sound(rules) and every a: Text {
-    every b: Text {
-      if is_place(default_place, rules, a) and is_place(default_place, rules, b) {
-        not are_two_spellings(a, b)
-      }
-    }
-  }
-}
-
-internal spec fn is_valid_limit(max_slot_bytes: Int?) -> Bool {
-  if max_slot_bytes is some(limit) { limit >= 4 }
-}
-
-spec fn are_sound(rules: [Rule]) -> Bool {
-  every i, rule in rules {
-    has_text(rule.name)
-      and is_sound(rule.when)
-      and steps_are_sound(rule.then)
-      and not discards_by_slip(rule)
-      and every j in 0..i { rules[j].name != rule.name }
-  }
-}
-
-spec fn steps_are_sound(steps: [Step]) -> Bool {
-  every step in steps {
-    match step {
-      :label(label) => has_text(label)
-      :move_to(place) | :copy_to(place) => has_text(place)
-      :label_filled(template) | :move_to_filled(template) | :copy_to_filled(template) =>
-        parse_template(template) returns _
-      :first_match(branches) => branches_are_sound(branches)
-      :discard | :stop | :abort(_) => true
-    }
-  }
-}
-
-spec fn branches_are_sound(branches: [Branch]) -> Bool {
-  every branch in branches { is_sound(branch.when) and steps_are_sound(branch.then) }
-}
-
-spec fn is_sound(condition: Condition) -> Bool {
-  match condition {
-    :always => true
-    :any_of(parts) => every part in parts { is_sound(part) }
-    :all_of(parts) | :none_of(parts) => parts.size > 0 and every part in parts { is_sound(part) }
-    :has_label(name) | :field(name, :exists | :equals(_)) => has_text(name)
-    :field(name, :matches(pattern)) => has_text(name) and escapes_only_specials(pattern)
-    :field(name, :contains(text) | :starts_with(text) | :ends_with(text)) =>
-      has_text(name) and text != ""
-    :field(name, :below(limit) | :at_most(limit) | :at_least(limit) | :above(limit)) =>
-      has_text(name) and not limit.is_nan()
-  }
-}
-
-// A backslash escapes only a character that needs it, and never the pattern's end.
-spec fn escapes_only_specials(pattern: [u8]) -> Bool {
-  every at in 0..=pattern.size {
-    if is_escaped(pattern, at) { at < pattern.size and pattern[at] is '*' | '?' | '\\' }
-  }
-}
-
-spec fn is_escaped(pattern: [u8], at: Int) -> Bool {
-  0 < at <= pattern.size and pattern[at - 1] == '\\' and not is_escaped(pattern, at - 1)
-}
-
-spec fn discards_by_slip(rule: Rule) -> Bool {
-  mentions(rule.then, :discard) and (has_catch_all(rule.when) or steps_have_catch_all(rule.then))
-}
-
-spec fn steps_have_catch_all(steps: [Step]) -> Bool {
-  any step in steps {
-    step is :first_match(branches) and any branch in branches {
-      has_catch_all(branch.when) or steps_have_catch_all(branch.then)
-    }
-  }
-}
-
-spec fn has_catch_all(condition: Condition) -> Bool {
-  match condition {
-    :none_of(_) if is_only_groups(condition) => true
-    :all_of(parts) | :any_of(parts) | :none_of(parts) => any part in parts { has_catch_all(part) }
-    :field(_, :matches(pattern)) => pattern != "" and every byte in pattern.bytes { byte == '*' }
-    :always | :has_label(_) | :field(_, _) => false
-  }
-}
-
-spec fn is_only_groups(condition: Condition) -> Bool {
-  condition is :all_of(parts) | :any_of(parts) | :none_of(parts)
-    and every part in parts { is_only_groups(part) }
-}
-
-// The name or the place isn't blank.
-spec fn has_text(name: Text) -> Bool {
-  any c in name.chars { not c.is_space() and not is_invisible(c) }
-}
-
-internal spec fn are_two_spellings(a: Text, b: Text) -> Bool {
-  a != b and key_of_place(a) == key_of_place(b)
-}
-
-// A proof allows that building the key may run out of memory. This has a value even then.
-internal spec fn key_of_place(place: Text) -> Text {
-  if place_key(place) returns _ { place_key(place) } else { place }
-}
-
-spec fn is_place(default_place: Text, rules: [Rule], place: Text) -> Bool {
-  place == default_place or any rule in rules { names_place(rule.then, place) }
-}
-
-spec fn names_place(steps: [Step], place: Text) -> Bool {
-  mentions(steps, :move_to(place)) or mentions(steps, :copy_to(place))
-}
-
-spec fn branches_name_place(branches: [Branch], place: Text) -> Bool {
-  any branch in branches { names_place(branch.then, place) }
-}
-
-internal spec fn is_keyed(spellings: Spellings) -> Bool {
-  every key, place in spellings { key == key_of_place(place) }
-}
-
-internal spec fn has_spelling(spellings: Spellings, place: Text) -> Bool {
-  spellings.get(key_of_place(place)) == place
-}
-
-// The Map has the default place and the places of plain steps, each under its key, and no others.
-internal spec fn lists_places(spellings: Spellings, default_place: Text, rules: [Rule]) -> Bool {
-  is_keyed(spellings) and every place: Text {
-    has_spelling(spellings, place) == is_place(default_place, rules, place)
-  }
 }

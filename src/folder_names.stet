@@ -1,29 +1,13 @@
-// Which places are spellings of one place, and what a slot may put in one.
+// What a slot may put in a place: the name of one folder, within the limit on its bytes.
 
 import unicode
 import ./letters { start_within }
-import ./names { is_invisible }
 
 // The most bytes that one character takes.
 internal const min_slot_limit = 4
 
 // How many bytes of a place one slot may fill in.
 internal type SlotLimit = Int where it >= min_slot_limit
-
-// Two places that aren't blank have the same key if they're spellings of one place. The key of "/"
-// is empty.
-internal fn place_key(place: Str) -> Text {
-  // Invisible characters go first, since one could hide a run of slashes, or part a letter from its
-  // accent.
-  var path = ""
-  for c in place.chars {
-    if is_invisible(c) or (c == '/' and path.ends_with("/")) { continue }
-    path.push_char(c)
-  }
-
-  (trimmed, _) = unicode.split_suffix_where(path, c => c == '/' or c.is_space())
-  unicode.name_key(trimmed)
-}
 
 // What a slot's text comes to in a place.
 internal fn name_within(text: Str, limit: SlotLimit?) -> Text {
