@@ -12,7 +12,7 @@ import ./spellings {
   Spellings, are_two_spellings, changes_only_spellings, in_one_spelling, leaves_one_spelling,
   respelled,
 }
-import ./validation { validate, validate_limit }
+import ./validation { validate_and_collect_spellings, validate_limit }
 import ./validity { are_valid, is_valid_limit, lists_places }
 
 pub data RuleSet {
@@ -67,7 +67,7 @@ pub fn Filer.new(rule_set: RuleSet) -> Filer fails InvalidRules {
     result.default_place == rule_set.default_place and result.precedence == rule_set.precedence
   }
 
-  plain_places = validate(rule_set.default_place, rule_set.rules)
+  plain_places = validate_and_collect_spellings(rule_set.default_place, rule_set.rules)
   max_slot_bytes = validate_limit(rule_set.max_slot_bytes)
   var used_fields = UsedFields {}
   rules = prepared_rules(rule_set.rules, edit used_fields)

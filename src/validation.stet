@@ -14,14 +14,10 @@ import ./validity {
   steps_have_catch_all,
 }
 
-// Returns the spellings of the default place and of the places in plain moves and copies.
-internal fn validate(default_place: Str, rules: [Rule]) -> Spellings fails InvalidRules {
-  claim if succeeds {
-    every i, rule in rules {
-      every j in 0..i { rules[j].name != rule.name }
-    }
-  }
-
+// Returns the spellings of the default place and of the places in plain moves and copies. They're
+// collected in the same pass, since that's how a second spelling is found.
+internal fn validate_and_collect_spellings(default_place: Str, rules: [Rule]) -> Spellings
+    fails InvalidRules {
   claim succeeds == are_valid(default_place, rules)
   claim if succeeds { lists_places(result, default_place, rules) }
 
@@ -60,7 +56,7 @@ fn validate_rule(rule: Rule, edit names: Set<Text>, edit spellings: Spellings) f
   validate_condition(rule.when)
   validate_steps(rule.then, edit spellings)
   if has_discard(rule.then) {
-    _ = refuse_catch_all(rule.when)
+    refuse_catch_all(rule.when)
     refuse_catch_all_branches(rule.then)
   }
 }
@@ -198,29 +194,51 @@ fn refuse_catch_all_branches(steps: [Step]) fails Mistake {
   for step in steps {
     :first_match(branches) = step else continue
     for branch in branches {
-      _ = refuse_catch_all(branch.when)
+      refuse_catch_all(branch.when)
       refuse_catch_all_branches(branch.then)
     }
   }
 }
 
-// Returns whether the condition has only groups in it, so that nested groups are read just once.
-fn refuse_catch_all(condition: Condition) -> Bool fails Mistake {
+fn refuse_catch_all(condition: Condition) fails Mistake {
   claim fails == has_catch_all(condition)
-  claim if succeeds { result == is_only_groups(condition) }
+
+  match contents_of(condition) {
+    :empty_none_of => fail :discard_with_empty_none_of
+    :only_stars => fail :discard_with_only_stars
+    :only_groups | :some_test => {}
+  }
+}
+
+// The first catch-all in a condition, or if it has none, whether it has anything but groups.
+type Contents = empty_none_of | only_stars | only_groups | some_test
+
+// A group's contents follow from its parts', so deeply nested groups are read just once.
+fn contents_of(condition: Condition) -> Contents {
+  claim (result is :empty_none_of | :only_stars) == has_catch_all(condition)
+  claim if result is :only_groups | :some_test {
+    (result is :only_groups) == is_only_groups(condition)
+  }
 
   match condition {
     :all_of(parts) | :any_of(parts) | :none_of(parts) => {
-      var has_only_groups = true
+      var has_test = false
       for part in parts {
-        if not refuse_catch_all(part) { has_only_groups = false }
+        contents = contents_of(part)
+        if contents is :empty_none_of | :only_stars { return contents }
+        if contents is :some_test { has_test = true }
       }
 
-      if has_only_groups and condition is :none_of(_) { fail :discard_with_empty_none_of }
-      has_only_groups
+      if has_test {
+        :some_test
+      } else if condition is :none_of(_) {
+        :empty_none_of
+      } else {
+        :only_groups
+      }
     }
-    :field(_, :matches(pattern)) if is_only_stars(pattern) => fail :discard_with_only_stars
-    :always | :has_label(_) | :field(_, _) => false
+    :field(_, :matches(pattern)) if is_only_stars(pattern) => :only_stars
+    :always | :has_label(_) | :field(_, _) => :some_test
   }
 }
 
