@@ -5,13 +5,13 @@ import ./folder_names { SlotLimit }
 import ./meaning { mentions }
 import ./mistakes { InvalidRules, Mistake }
 import ./names { is_blank }
+import ./pattern_syntax { has_stray_backslash, is_only_stars }
 import ./rules { Branch, Rule, Step }
 import ./spellings { Spellings, are_two_spellings, has_spelling, is_keyed, place_key }
 import ./templates { parse_template }
 import ./validity {
-  are_sound, are_valid, branches_are_sound, branches_name_place, escapes_only_specials,
-  has_catch_all, is_only_groups, is_place, is_sound, lists_places, names_place, steps_are_sound,
-  steps_have_catch_all,
+  are_sound, are_valid, branches_are_sound, branches_name_place, has_catch_all, is_only_groups,
+  is_place, is_sound, lists_places, names_place, steps_are_sound, steps_have_catch_all,
 }
 
 // Returns the spellings of the default place and of the places in plain moves and copies. They're
@@ -162,18 +162,6 @@ fn validate_field_test(field_test: FieldTest) fails Mistake {
   }
 }
 
-fn has_stray_backslash(pattern: Str) -> Bool {
-  claim result == not escapes_only_specials(pattern)
-
-  var is_in_escape = false
-  for byte in pattern.bytes {
-    if is_in_escape and byte is not '*' | '?' | '\\' { return true }
-    is_in_escape = byte == '\\' and not is_in_escape
-  }
-
-  is_in_escape
-}
-
 fn has_discard(steps: [Step]) -> Bool {
   claim result == mentions(steps, :discard)
 
@@ -240,8 +228,4 @@ fn contents_of(condition: Condition) -> Contents {
     :field(_, :matches(pattern)) if is_only_stars(pattern) => :only_stars
     :always | :has_label(_) | :field(_, _) => :some_test
   }
-}
-
-fn is_only_stars(pattern: Str) -> Bool {
-  not pattern.is_empty() and pattern.bytes.all(byte => byte == '*')
 }
