@@ -7,6 +7,7 @@ must only panic explicitly
 
 import ./src/conditions
 import ./src/filer
+import ./src/items
 import ./src/mistakes
 import ./src/plan
 import ./src/precedence
@@ -23,7 +24,7 @@ pub type InvalidRules = mistakes.InvalidRules
 pub type Mistake = mistakes.Mistake
 pub type TemplateSlip = templates.TemplateSlip
 
-pub type Item = conditions.Item
+pub type Item = items.Item
 pub type Condition = conditions.Condition
 pub type FieldTest = conditions.FieldTest
 

@@ -1,22 +1,12 @@
-// Items, and the conditions that rules test them with.
+// The conditions that rules test an item with.
 
 import unicode
+import ./facts { Facts }
 import ./letters { contains, ends_with, starts_with }
-import ./meaning {
-  Seen, answer_of, field_answer, first_value, folded, is_match, is_untestable, key_of, key_of_label,
-}
+import ./meaning { answer_of, field_answer, folded, is_match, is_untestable, key_of, key_of_label }
 import ./names { label_key }
 import ./patterns { matches }
-import ./templates { SlotText, cleaned }
-
-// A message, an upload, a task or anything else that gets filed.
-pub data Item {
-  // Names the item in a preview.
-  id: Text,
-  // Pairs of a name and a value. A name may repeat, as it does for a message's recipients.
-  fields: List<(Text, Text)> = [],
-  labels: List<Text> = [],
-}
+import ./values { fold, to_number }
 
 // A group is tested from left to right, and only until its answer is known.
 pub type Condition =
@@ -41,71 +31,6 @@ pub type FieldTest =
   | above(F64)
 
 internal data NotANumber { field: Text }
-
-// The fields that conditions test and those that slots read, by their `unicode.name_key`.
-internal data UsedFields { tested: Set<Text> = Set(), slots: Set<Text> = Set() }
-
-// An item as conditions and slots see it. Labels go by their `label_key`, and fields by their
-// `unicode.name_key`.
-internal type Facts {
-  values: Map<Text, List<Text>>,
-  internal readonly slot_values: Map<Text, SlotText>,
-  internal readonly labels: Set<Text>,
-  // For the claims: what these facts stand for, and the fields whose values were kept.
-  internal readonly seen: ProofOnly<Seen>,
-  internal readonly kept_fields: ProofOnly<UsedFields>,
-}
-  claim every key: Text { @labels.has(key) == @seen.has_label(key) }
-  claim every key in @kept_fields.tested {
-    lists_values(@values, key, @seen.item, @seen.item.fields.size)
-  }
-
-  claim every key in @kept_fields.slots {
-    @slot_values.get(key) == first_value(@seen.item, key, @seen.item.fields.size)
-  }
-
-// Only the fields that are used are kept, so a large body costs nothing unless a rule reads it.
-internal fn Facts.of(item: Item, used: UsedFields) -> Facts {
-  claim result.seen == Seen { item }
-  claim identical(result.kept_fields, used)
-
-  var values = Map<Text, List<Text>>(), slot_values = Map<Text, SlotText>()
-  for at, (name, value) in item.fields {
-    invariant every kept in used.tested { lists_values(values, kept, item, at) }
-    invariant every kept in used.slots { slot_values.get(kept) == first_value(item, kept, at) }
-
-    key = unicode.name_key(name)
-    if used.tested.has(key) { values.get_or_insert(key, []).push(fold(value)) }
-    if used.slots.has(key) and not slot_values.has(key) and cleaned(value) is some(text) {
-      slot_values[key] = text
-    }
-  }
-
-  Facts {
-    values,
-    slot_values,
-    labels: Set.of(item.labels.map(label => label_key(label))),
-    seen: proof_only(Seen { item }),
-    kept_fields: proof_only(used),
-  }
-}
-
-internal fn Facts.add_label(edit self, label: Text) {
-  claim @seen == (old @seen).with_label(label)
-  claim identical(@kept_fields, old @kept_fields)
-
-  @labels.add(label_key(label))
-  @seen = proof_only(@seen.with_label(label))
-}
-
-internal fn fold(text: Str) -> Text {
-  if text.is_ascii() { return text.lower_ascii() }
-
-  // Folding would turn this accent, which is under "ᾳ", into the letter "ι".
-  iota_below = "\u{345}"
-  runs = unicode.nfd(text).split_text(iota_below).map(run => unicode.fold_simple(run))
-  unicode.nfc(runs.join(iota_below))
-}
 
 // Returns the condition with its names and text in the form that Facts has, so that this is done
 // once for all items. It also records the fields that the condition tests.
@@ -240,28 +165,7 @@ fn FieldTest.passes(self, value: Str) -> Bool? {
   }
 }
 
-internal fn to_number(value: Str) -> F64? {
-  number = try unicode.trim(value).to_float()
-  if number.is_finite() { number } else { none }
-}
-
-// These definitions say how Facts and prepared conditions relate to what the user gave.
-
-spec fn listed(values: Map<Text, List<Text>>, key: Text) -> [Text] {
-  if values.get(key) is some(found) { found } else { [] }
-}
-
-// The Map has the folded values that the item's first `count` fields have under this key.
-spec fn lists_values(values: Map<Text, List<Text>>, key: Text, item: Item, count: Int) -> Bool {
-  (every at, field in item.fields {
-    if at < count and key_of(field.0) == key { listed(values, key).has(folded(field.1)) }
-  })
-    and every value in listed(values, key) {
-      any at, field in item.fields {
-        at < count and key_of(field.0) == key and folded(field.1) == value
-      }
-    }
-}
+// These definitions say how prepared conditions relate to the written ones.
 
 // This is the prepared form of the written condition, and it tests no other fields than these.
 internal spec fn Condition.stands_for(self, written: Condition, fields: Set<Text>) -> Bool {

@@ -1,3 +1,6 @@
+import ./facts { UsedFields }
+import ./items { Item }
+
 fn holds_for(condition: Condition, item: Item) -> Bool {
   var tested_fields = Set<Text>()
   prepared = condition.prepared(edit tested_fields)

@@ -1,8 +1,9 @@
 // Turns a set of rules into a Filer, which plans what to do with items.
 
 import json { Json }
-import ./conditions { Facts, Item, UsedFields }
+import ./facts { Facts, UsedFields }
 import ./folder_names { SlotLimit }
+import ./items { Item }
 import ./meaning { Seen, asked_by, calls_for, mentions }
 import ./mistakes { InvalidRules }
 import ./plan { Plan, keep_after_failure, reconcile }

@@ -2,16 +2,19 @@
 // they're kept apart from it, and know nothing of prepared rules or of Facts.
 
 import unicode
-import ./conditions { Condition, FieldTest, Item, fold, to_number }
-import ./filling { Target, part_of }
+import ./conditions { Condition, FieldTest }
+import ./filling { Target }
 import ./folder_names { SlotLimit, name_within }
+import ./items { Item }
 import ./letters { splits_letter }
 import ./names { without_invisible }
+import ./parts { Part, part_of }
 import ./patterns { matches }
 import ./precedence { Action, Request }
 import ./rules { Branch, Cause, Failure, Rule, Step }
 import ./spellings { is_same_action }
-import ./templates { Part, Piece, Slot, SlotText, cleaned, parse_template }
+import ./templates { Piece, Slot, parse_template }
+import ./values { SlotText, cleaned, fold, to_number }
 
 // What the rules ask for, in order, up to the failure if there is one. A filled place is spelled as
 // it was filled, and `in_one_spelling` says what becomes of that.

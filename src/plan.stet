@@ -1,6 +1,6 @@
 // Reconciles all that the rules asked for into one plan. Only this module can make a Plan.
 
-import ./conditions { Facts }
+import ./facts { Facts }
 import ./meaning { Seen, key_of_label }
 import ./names { label_key }
 import ./precedence { Action, Precedence, Request }

@@ -1,4 +1,5 @@
-import ./conditions { Item, UsedFields }
+import ./facts { UsedFields }
+import ./items { Item }
 
 // Reconciles one request from each of the rules r0, r1 and so on, for an item labeled "old".
 fn reconciled(actions: [Action]) -> Plan {

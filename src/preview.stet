@@ -1,7 +1,7 @@
 // Shows what would land where if a batch of items were filed.
 
-import ./conditions { Item }
 import ./filer { Filer }
+import ./items { Item }
 import ./plan { Plan }
 
 // Items go by their ids, in the order of the batch.

@@ -1,8 +1,10 @@
 // Rules, and running them over an item to collect what they ask for.
 
-import ./conditions { Condition, Facts, Item, NotANumber, UsedFields }
+import ./conditions { Condition, NotANumber }
+import ./facts { Facts, UsedFields }
 import ./filling { fill, reads_only }
 import ./folder_names { SlotLimit }
+import ./items { Item }
 import ./meaning {
   Progress, State, after_first_match, after_rule, after_rules, after_steps, fills, pieces_of,
   requests_of,

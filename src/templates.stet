@@ -1,7 +1,9 @@
 // Reads templates such as "Clients/{client}/{date|year?Undated}".
 
 import unicode
-import ./names { is_blank, without_invisible }
+import ./names { is_blank }
+import ./parts { Part }
+import ./values { SlotText, cleaned }
 
 internal type Template = List<Piece>
 
@@ -9,11 +11,6 @@ internal type Piece = literal(Text) | slot(Slot)
 
 // `field` is the `unicode.name_key` of the field's name, and `fallback` has been cleaned.
 internal data Slot { field: Text, part: Part? = none, fallback: SlotText? = none }
-
-// An empty slot could remove a level from a place.
-internal type SlotText = Text where it.size > 0
-
-internal type Part = year | month | domain | lower
 
 pub type TemplateSlip =
   | no_slot
@@ -84,10 +81,4 @@ fn parse_slot(inside: Str) -> Slot fails TemplateSlip {
 
   if fallback is some(text) { slot.fallback = cleaned(text) else fail :empty_fallback }
   slot
-}
-
-// Returns a value or a fallback as a slot takes it, or none if nothing is left of it.
-internal fn cleaned(value: Str) -> SlotText? {
-  text = unicode.nfc(unicode.trim(without_invisible(value)))
-  if text.is_empty() { none } else { text }
 }
