@@ -6,6 +6,7 @@ pub module
 must only panic explicitly
 
 import ./src/conditions
+import ./src/failures
 import ./src/filer
 import ./src/items
 import ./src/mistakes
@@ -36,8 +37,8 @@ pub type OrderPrecedence = precedence.OrderPrecedence
 pub type Plan = plan.Plan
 pub type Decision = plan.Decision
 pub type Outcome = plan.Outcome
-pub type Failure = rules.Failure
-pub type Cause = rules.Cause
+pub type Failure = failures.Failure
+pub type Cause = failures.Cause
 
 pub type Preview = preview.Preview
 pub type RepeatedId = preview.RepeatedId

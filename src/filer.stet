@@ -8,7 +8,9 @@ import ./meaning { Seen, asked_by, calls_for, mentions }
 import ./mistakes { InvalidRules }
 import ./plan { Plan, keep_after_failure, reconcile }
 import ./precedence { Precedence }
-import ./rules { PreparedRule, Rule, prepared_rules, rules_stand_for, run_rules }
+import ./preparing { PreparedRule, prepared_rules, rules_stand_for }
+import ./rules { Rule }
+import ./running { run_rule, run_rules }
 import ./spellings {
   Spellings, are_two_spellings, changes_only_spellings, in_one_spelling, leaves_one_spelling,
   respelled,
@@ -126,7 +128,7 @@ pub fn Filer.plan(self, item: Item) -> Plan {
   claim result.repeats_no_label(Seen { item })
 
   // If a rule fails, the item is simply kept.
-  claim (result.failure is not none) == (PreparedRule.run failed _)
+  claim (result.failure is not none) == (run_rule failed _)
   claim if result.failure is not none {
     result.home == @default_place and result.copies.is_empty() and result.labels.is_empty()
   }

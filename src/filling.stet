@@ -1,12 +1,12 @@
 // Fills in a template from an item's fields.
 
 import ./facts { Facts }
+import ./failures { Cause }
 import ./folder_names {
   SlotLimit, levels_of, name_within, same_text_keeps_levels, stays_in_last_level,
 }
 import ./meaning { after_pieces, slot_filling }
 import ./parts { part_of }
-import ./rules { Cause }
 import ./templates { Piece, Slot }
 import ./values { SlotText }
 

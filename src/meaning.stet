@@ -3,6 +3,7 @@
 
 import unicode
 import ./conditions { Condition, FieldTest }
+import ./failures { Cause, Failure }
 import ./filling { Target }
 import ./folder_names { SlotLimit, name_within }
 import ./items { Item }
@@ -11,7 +12,7 @@ import ./names { without_invisible }
 import ./parts { Part, part_of }
 import ./patterns { matches }
 import ./precedence { Action, Request }
-import ./rules { Branch, Cause, Failure, Rule, Step }
+import ./rules { Branch, Rule, Step }
 import ./spellings { is_same_action }
 import ./templates { Piece, Slot, parse_template }
 import ./values { SlotText, cleaned, fold, to_number }

@@ -1,10 +1,10 @@
 // Reconciles all that the rules asked for into one plan. Only this module can make a Plan.
 
 import ./facts { Facts }
+import ./failures { Failure }
 import ./meaning { Seen, key_of_label }
 import ./names { label_key }
 import ./precedence { Action, Precedence, Request }
-import ./rules { Failure }
 
 // What became of a request. Where a case holds text, it's the name of the rule responsible.
 pub type Outcome =
