@@ -3,7 +3,9 @@
 import unicode
 import ./facts { Facts }
 import ./letters { contains, ends_with, starts_with }
-import ./meaning { answer_of, field_answer, folded, is_match, is_untestable, key_of, key_of_label }
+import ./meaning {
+  answer_of, is_match, is_untestable, spec_field_holds, spec_fold, spec_label_key, spec_name_key,
+}
 import ./names { label_key }
 import ./patterns { matches }
 import ./values { fold, to_number }
@@ -76,8 +78,8 @@ fn FieldTest.prepared(self) -> FieldTest {
 internal fn Condition.holds(self, facts: Facts) -> Bool fails NotANumber {
   claim every written: Condition {
     if @stands_for(written, facts.kept_fields.tested) {
-      if succeeds { facts.seen.answer(written) == answer_of(result) }
-        and if fails NotANumber { field } { facts.seen.answer(written) == :not_a_number(field) }
+      if succeeds { facts.seen.spec_holds(written) == answer_of(result) }
+        and if fails NotANumber { field } { facts.seen.spec_holds(written) == :not_a_number(field) }
     }
   }
 
@@ -94,7 +96,7 @@ internal fn Condition.holds(self, facts: Facts) -> Bool fails NotANumber {
 fn field_holds(name: Text, field_test: FieldTest, facts: Facts) -> Bool fails NotANumber {
   claim every written: FieldTest {
     if field_test.stands_for(written) and facts.kept_fields.tested.has(name) {
-      expected = field_answer(facts.seen.item, name, written)
+      expected = spec_field_holds(facts.seen.item, name, written)
       if succeeds { expected == answer_of(result) }
         and if fails NotANumber { field } { expected == :not_a_number(field) }
     }
@@ -122,7 +124,7 @@ fn field_holds(name: Text, field_test: FieldTest, facts: Facts) -> Bool fails No
 fn any_is(answer: Bool, parts: [Condition], facts: Facts) -> Bool fails NotANumber {
   claim every written: List<Condition> {
     if parts_stand_for(parts, written, facts.kept_fields.tested) {
-      expected = facts.seen.is_any(answer_of(answer), written, 0)
+      expected = facts.seen.spec_any_is(answer_of(answer), written, 0)
       if succeeds { expected == answer_of(result) }
         and if fails NotANumber { field } { expected == :not_a_number(field) }
     }
@@ -131,8 +133,8 @@ fn any_is(answer: Bool, parts: [Condition], facts: Facts) -> Bool fails NotANumb
   for at, part in parts {
     invariant every written: List<Condition> {
       if parts_stand_for(parts, written, facts.kept_fields.tested) {
-        facts.seen.is_any(answer_of(answer), written, at)
-          == facts.seen.is_any(answer_of(answer), written, 0)
+        facts.seen.spec_any_is(answer_of(answer), written, at)
+          == facts.seen.spec_any_is(answer_of(answer), written, 0)
       }
     }
 
@@ -174,9 +176,9 @@ internal spec fn Condition.stands_for(self, written: Condition, fields: Set<Text
     :all_of(given) => self is :all_of(parts) and parts_stand_for(parts, given, fields)
     :any_of(given) => self is :any_of(parts) and parts_stand_for(parts, given, fields)
     :none_of(given) => self is :none_of(parts) and parts_stand_for(parts, given, fields)
-    :has_label(label) => self is :has_label(key) and key == key_of_label(label)
+    :has_label(label) => self is :has_label(key) and key == spec_label_key(label)
     :field(name, given) => self is :field(key, field_test)
-      and key == key_of(name)
+      and key == spec_name_key(name)
       and fields.has(key)
       and field_test.stands_for(given)
   }
@@ -185,11 +187,11 @@ internal spec fn Condition.stands_for(self, written: Condition, fields: Set<Text
 spec fn FieldTest.stands_for(self, written: FieldTest) -> Bool {
   opaque
   match written {
-    :equals(text) => self == :equals(folded(text))
-    :contains(text) => self == :contains(folded(text))
-    :starts_with(text) => self == :starts_with(folded(text))
-    :ends_with(text) => self == :ends_with(folded(text))
-    :matches(pattern) => self == :matches(folded(pattern))
+    :equals(text) => self == :equals(spec_fold(text))
+    :contains(text) => self == :contains(spec_fold(text))
+    :starts_with(text) => self == :starts_with(spec_fold(text))
+    :ends_with(text) => self == :ends_with(spec_fold(text))
+    :matches(pattern) => self == :matches(spec_fold(pattern))
     else => identical(self, written)
   }
 }

@@ -2,7 +2,7 @@
 
 import unicode
 import ./items { Item }
-import ./meaning { Seen, first_value, folded, key_of }
+import ./meaning { Seen, first_value, spec_fold, spec_name_key }
 import ./names { label_key }
 import ./values { SlotText, cleaned, fold }
 
@@ -71,11 +71,11 @@ spec fn listed(values: Map<Text, List<Text>>, key: Text) -> [Text] {
 // The Map has the folded values that the item's first `count` fields have under this key.
 spec fn lists_values(values: Map<Text, List<Text>>, key: Text, item: Item, count: Int) -> Bool {
   (every at, field in item.fields {
-    if at < count and key_of(field.0) == key { listed(values, key).has(folded(field.1)) }
+    if at < count and spec_name_key(field.0) == key { listed(values, key).has(spec_fold(field.1)) }
   })
     and every value in listed(values, key) {
       any at, field in item.fields {
-        at < count and key_of(field.0) == key and folded(field.1) == value
+        at < count and spec_name_key(field.0) == key and spec_fold(field.1) == value
       }
     }
 }

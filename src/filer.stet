@@ -12,8 +12,8 @@ import ./preparing { PreparedRule, prepared_rules, rules_stand_for }
 import ./rules { Rule }
 import ./running { run_rule, run_rules }
 import ./spellings {
-  Spellings, are_two_spellings, changes_only_spellings, in_one_spelling, leaves_one_spelling,
-  respelled,
+  Spellings, are_two_spellings, changes_only_spellings, leaves_one_spelling, respelled,
+  spec_respelled,
 }
 import ./validation { validate_and_collect_spellings, validate_limit }
 import ./validity { are_valid, is_valid_limit, lists_places }
@@ -89,7 +89,7 @@ pub fn Filer.new(rule_set: RuleSet) -> Filer fails InvalidRules {
 // keep the item as it is, and its `failure` says why.
 pub fn Filer.plan(self, item: Item) -> Plan {
   spec asked = asked_by(@written.rules, item, @max_slot_bytes)
-  spec requests = in_one_spelling(asked.requests, @plain_places)
+  spec requests = spec_respelled(asked.requests, @plain_places)
 
   claim terminates
   claim result.does_what_is_planned() and result.does_only_what_is_planned(@default_place)
@@ -157,7 +157,7 @@ pub fn Filer.plan(self, item: Item) -> Plan {
 proof fn spells_as_written(filer: Filer, item: Item) {
   spec rules = filer.written.rules
   spec asked = asked_by(rules, item, filer.max_slot_bytes).requests
-  spec requests = in_one_spelling(asked, filer.plain_places)
+  spec requests = spec_respelled(asked, filer.plain_places)
 
   claim every request in requests {
     any rule in rules {

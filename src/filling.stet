@@ -5,7 +5,7 @@ import ./failures { Cause }
 import ./folder_names {
   SlotLimit, levels_of, name_within, same_text_keeps_levels, stays_in_last_level,
 }
-import ./meaning { after_pieces, slot_filling }
+import ./meaning { spec_fill, spec_slot_text }
 import ./parts { part_of }
 import ./templates { Piece, Slot }
 import ./values { SlotText }
@@ -14,7 +14,7 @@ internal type Target = label | place(SlotLimit?)
 
 internal fn fill(template: [Piece], target: Target, facts: Facts) -> Text fails Cause {
   claim if reads_only(template, facts.kept_fields.slots) {
-    expected = after_pieces(template, 0, target, facts.seen.item, "")
+    expected = spec_fill(template, 0, target, facts.seen.item, "")
     if succeeds { expected == :text(result) } and if fails cause { expected == :unfilled(cause) }
   }
 
@@ -29,8 +29,8 @@ internal fn fill(template: [Piece], target: Target, facts: Facts) -> Text fails 
   var text = ""
   for at, piece in template {
     invariant if reads_only(template, facts.kept_fields.slots) {
-      after_pieces(template, at, target, facts.seen.item, text)
-        == after_pieces(template, 0, target, facts.seen.item, "")
+      spec_fill(template, at, target, facts.seen.item, text)
+        == spec_fill(template, 0, target, facts.seen.item, "")
     }
 
     invariant if target is :place(_) {
@@ -62,7 +62,7 @@ internal fn fill(template: [Piece], target: Target, facts: Facts) -> Text fails 
 
 fn slot_text(slot: Slot, facts: Facts) -> SlotText fails Cause {
   claim if facts.kept_fields.slots.has(slot.field) {
-    expected = slot_filling(slot, facts.seen.item)
+    expected = spec_slot_text(slot, facts.seen.item)
     if succeeds { expected == :text(result) } and if fails cause { expected == :unfilled(cause) }
   }
 

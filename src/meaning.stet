@@ -1,5 +1,8 @@
 // What rules mean, as the user wrote them. The claims compare the code with these definitions, so
 // they're kept apart from it, and know nothing of prepared rules or of Facts.
+//
+// Here and in every other file, `spec_f` is the spec's twin of the code's `f`, and stands for its
+// answer in claims. Any other spec function is just a term that the claims use.
 
 import unicode
 import ./conditions { Condition, FieldTest }
@@ -18,15 +21,15 @@ import ./templates { Piece, Slot, parse_template }
 import ./values { SlotText, cleaned, fold, to_number }
 
 // What the rules ask for, in order, up to the failure if there is one. A filled place is spelled as
-// it was filled, and `in_one_spelling` says what becomes of that.
+// it was filled, and `spec_respelled` says what becomes of that.
 internal spec data Asked { requests: List<Request>, failure: Failure? = none }
 
 internal spec fn asked_by(rules: [Rule], item: Item, limit: SlotLimit?) -> Asked {
-  after_rules(rules, 0, Seen { item }, [], limit)
+  spec_run_rules(rules, 0, Seen { item }, [], limit)
 }
 
 // Runs the rules from `at` on, when those before have made the `earlier` requests.
-internal spec fn after_rules(
+internal spec fn spec_run_rules(
   rules: [Rule],
   at: Int,
   seen: Seen,
@@ -41,10 +44,10 @@ internal spec fn after_rules(
 
   if not 0 <= at < rules.size { return Asked { requests: earlier } }
   rule = rules[at]
-  done = after_rule(rule, Progress { seen }, limit)
+  done = spec_run_rule(rule, Progress { seen }, limit)
   requests = earlier + requests_of(rule.name, rule.priority, done.actions)
   match done.state {
-    :running => after_rules(rules, at + 1, done.seen, requests, limit)
+    :running => spec_run_rules(rules, at + 1, done.seen, requests, limit)
     :stopped => Asked { requests }
     :failed(cause) => Asked { requests, failure: Failure { rule: rule.name, cause } }
   }
@@ -59,15 +62,15 @@ internal spec data Progress { seen: Seen, actions: List<Action> = [], state: Sta
 
 internal spec type State = running | stopped | failed(Cause)
 
-internal spec fn after_rule(rule: Rule, before: Progress, limit: SlotLimit?) -> Progress {
-  match before.seen.answer(rule.when) {
-    :yes => after_steps(rule.then, 0, before, limit)
+internal spec fn spec_run_rule(rule: Rule, before: Progress, limit: SlotLimit?) -> Progress {
+  match before.seen.spec_holds(rule.when) {
+    :yes => spec_run_steps(rule.then, 0, before, limit)
     :no => before
     :not_a_number(field) => Progress { ..before, state: :failed(:not_a_number(field)) }
   }
 }
 
-internal spec fn after_steps(
+internal spec fn spec_run_steps(
   steps: [Step],
   at: Int,
   before: Progress,
@@ -79,7 +82,7 @@ internal spec fn after_steps(
   }
 
   if not 0 <= at < steps.size or before.state is not :running { return before }
-  after_steps(steps, at + 1, after_step(steps[at], before, limit), limit)
+  spec_run_steps(steps, at + 1, after_step(steps[at], before, limit), limit)
 }
 
 internal spec fn after_step(step: Step, before: Progress, limit: SlotLimit?) -> Progress {
@@ -95,7 +98,7 @@ internal spec fn after_step(step: Step, before: Progress, limit: SlotLimit?) -> 
     :move_to(place) => before.asking(:move_to(place))
     :copy_to(place) => before.asking(:copy_to(place))
     :discard => before.asking(:discard)
-    :first_match(branches) => after_first_match(branches, 0, before, limit)
+    :first_match(branches) => spec_run_first_match(branches, 0, before, limit)
     :stop => Progress { ..before, state: :stopped }
     :abort(reason) => Progress { ..before, state: :failed(:aborted(reason)) }
     :label_filled(template) => match filling_of(template, :label, before.seen.item) {
@@ -113,7 +116,7 @@ internal spec fn after_step(step: Step, before: Progress, limit: SlotLimit?) -> 
   }
 }
 
-internal spec fn after_first_match(
+internal spec fn spec_run_first_match(
   branches: [Branch],
   at: Int,
   before: Progress,
@@ -126,9 +129,9 @@ internal spec fn after_first_match(
   }
 
   if not 0 <= at < branches.size { return before }
-  match before.seen.answer(branches[at].when) {
-    :yes => after_steps(branches[at].then, 0, before, limit)
-    :no => after_first_match(branches, at + 1, before, limit)
+  match before.seen.spec_holds(branches[at].when) {
+    :yes => spec_run_steps(branches[at].then, 0, before, limit)
+    :no => spec_run_first_match(branches, at + 1, before, limit)
     :not_a_number(field) => Progress { ..before, state: :failed(:not_a_number(field)) }
   }
 }
@@ -183,11 +186,11 @@ internal spec fn step_fills(step: Step, item: Item, action: Action, limit: SlotL
 internal type Filling = text(Text) | unfilled(Cause)
 
 spec fn filling_of(template: Text, target: Target, item: Item) -> Filling {
-  after_pieces(pieces_of(template), 0, target, item, "")
+  spec_fill(spec_parse_template(template), 0, target, item, "")
 }
 
 // Fills in the pieces from `at` on, when those before have given the `earlier` text.
-internal spec fn after_pieces(
+internal spec fn spec_fill(
   pieces: [Piece],
   at: Int,
   target: Target,
@@ -198,7 +201,7 @@ internal spec fn after_pieces(
 
   if not 0 <= at < pieces.size { return :text(earlier) }
   match piece_filling(pieces[at], target, item) {
-    :text(text) => after_pieces(pieces, at + 1, target, item, joined(earlier, text))
+    :text(text) => spec_fill(pieces, at + 1, target, item, joined(earlier, text))
     :unfilled(cause) => :unfilled(cause)
   }
 }
@@ -206,17 +209,18 @@ internal spec fn after_pieces(
 spec fn piece_filling(piece: Piece, target: Target, item: Item) -> Filling {
   match piece {
     :literal(text) => :text(text)
-    :slot(slot) => match slot_filling(slot, item) {
-      :text(text) => :text(if target is :place(limit) { folder_name(text, limit) } else { text })
+    :slot(slot) => match spec_slot_text(slot, item) {
+      :text(text) =>
+        :text(if target is :place(limit) { spec_name_within(text, limit) } else { text })
       :unfilled(cause) => :unfilled(cause)
     }
   }
 }
 
-internal spec fn slot_filling(slot: Slot, item: Item) -> Filling {
+internal spec fn spec_slot_text(slot: Slot, item: Item) -> Filling {
   value = first_value(item, slot.field, item.fields.size)
   found = if value is some(whole) and slot.part is some(part) {
-    part_in(whole, part)
+    spec_part_of(whole, part)
   } else {
     value
   }
@@ -236,10 +240,10 @@ internal spec fn first_value(item: Item, key: Text, count: Int) -> SlotText? {
   if not 0 < count <= item.fields.size { return none }
   if first_value(item, key, count - 1) is some(value) { return value }
   last = item.fields[count - 1]
-  if key_of(last.0) == key { clean_text(last.1) } else { none }
+  if spec_name_key(last.0) == key { spec_cleaned(last.1) } else { none }
 }
 
-// What a condition looks at: an item, and the `key_of_label` of each label added so far.
+// What a condition looks at: an item, and the `spec_label_key` of each label added so far.
 internal spec data Seen { item: Item, added_keys: List<Text> = [] }
 
 internal type Answer = yes | no | not_a_number(Text)
@@ -249,30 +253,30 @@ internal spec fn answer_of(is_yes: Bool) -> Answer {
 }
 
 internal spec fn Seen.has_label(self, key: Text) -> Bool {
-  @added_keys.has(key) or any label in @item.labels { key_of_label(label) == key }
+  @added_keys.has(key) or any label in @item.labels { spec_label_key(label) == key }
 }
 
 internal spec fn Seen.with_label(self, label: Text) -> Seen {
-  Seen { item: @item, added_keys: @added_keys + [key_of_label(label)] }
+  Seen { item: @item, added_keys: @added_keys + [spec_label_key(label)] }
 }
 
-internal spec fn Seen.answer(self, condition: Condition) -> Answer {
+internal spec fn Seen.spec_holds(self, condition: Condition) -> Answer {
   match condition {
     :always => :yes
-    :all_of(parts) => opposite(@is_any(:no, parts, 0))
-    :any_of(parts) => @is_any(:yes, parts, 0)
-    :none_of(parts) => opposite(@is_any(:yes, parts, 0))
-    :has_label(wanted) => answer_of(@has_label(key_of_label(wanted)))
-    :field(name, field_test) => field_answer(@item, key_of(name), field_test)
+    :all_of(parts) => opposite(@spec_any_is(:no, parts, 0))
+    :any_of(parts) => @spec_any_is(:yes, parts, 0)
+    :none_of(parts) => opposite(@spec_any_is(:yes, parts, 0))
+    :has_label(wanted) => answer_of(@has_label(spec_label_key(wanted)))
+    :field(name, field_test) => spec_field_holds(@item, spec_name_key(name), field_test)
   }
 }
 
 // Whether a part at `at` or later has this answer. Those after the first that does aren't tested.
-internal spec fn Seen.is_any(self, wanted: Answer, parts: [Condition], at: Int) -> Answer {
+internal spec fn Seen.spec_any_is(self, wanted: Answer, parts: [Condition], at: Int) -> Answer {
   if not 0 <= at < parts.size { return :no }
-  answer = @answer(parts[at])
+  answer = @spec_holds(parts[at])
   if answer is :not_a_number(_) { return answer }
-  if answer == wanted { :yes } else { @is_any(wanted, parts, at + 1) }
+  if answer == wanted { :yes } else { @spec_any_is(wanted, parts, at + 1) }
 }
 
 spec fn opposite(answer: Answer) -> Answer {
@@ -283,15 +287,15 @@ spec fn opposite(answer: Answer) -> Answer {
   }
 }
 
-internal spec fn field_answer(item: Item, key: Text, field_test: FieldTest) -> Answer {
+internal spec fn spec_field_holds(item: Item, key: Text, field_test: FieldTest) -> Answer {
   has_bad_value = any field in item.fields {
-    key_of(field.0) == key and is_untestable(field_test, folded(field.1))
+    spec_name_key(field.0) == key and is_untestable(field_test, spec_fold(field.1))
   }
 
   if has_bad_value { return :not_a_number(key) }
 
   answer_of(any field in item.fields {
-    key_of(field.0) == key and is_match(field_test, folded(field.1))
+    spec_name_key(field.0) == key and is_match(field_test, spec_fold(field.1))
   })
 }
 
@@ -303,11 +307,11 @@ internal spec fn is_untestable(field_test: FieldTest, value: Str) -> Bool {
 internal spec fn is_match(field_test: FieldTest, value: Str) -> Bool {
   match field_test {
     :exists => true
-    :equals(text) => value == folded(text)
-    :contains(text) => any at in 0..=value.size { has_letters_at(value, folded(text), at) }
-    :starts_with(text) => has_letters_at(value, folded(text), 0)
-    :ends_with(text) => has_letters_at(value, folded(text), value.size - folded(text).size)
-    :matches(pattern) => fits_pattern(value, folded(pattern))
+    :equals(text) => value == spec_fold(text)
+    :contains(text) => any at in 0..=value.size { has_letters_at(value, spec_fold(text), at) }
+    :starts_with(text) => has_letters_at(value, spec_fold(text), 0)
+    :ends_with(text) => has_letters_at(value, spec_fold(text), value.size - spec_fold(text).size)
+    :matches(pattern) => spec_matches(value, spec_fold(pattern))
     :below(limit) => to_number(value) is some(number) and number < limit
     :at_most(limit) => to_number(value) is some(number) and number <= limit
     :at_least(limit) => to_number(value) is some(number) and number >= limit
@@ -322,38 +326,43 @@ internal spec fn has_letters_at(value: Str, text: Str, at: Int) -> Bool {
     and not splits_letter(value, at + text.size)
 }
 
-// A proof allows that building text may run out of memory. These have a value even then.
+// These twins take a helper on trust. A proof allows that building text may run out of memory, and
+// they have a value even then.
 
-internal spec fn key_of(name: Text) -> Text {
+internal spec fn spec_name_key(name: Text) -> Text {
   if unicode.name_key(name) returns _ { unicode.name_key(name) } else { name }
 }
 
 // Labels that differ only in invisible characters are one label.
-internal spec fn key_of_label(label: Text) -> Text {
-  if without_invisible(label) returns _ { key_of(without_invisible(label)) } else { key_of(label) }
+internal spec fn spec_label_key(label: Text) -> Text {
+  if without_invisible(label) returns _ {
+    spec_name_key(without_invisible(label))
+  } else {
+    spec_name_key(label)
+  }
 }
 
-internal spec fn folded(text: Text) -> Text {
+internal spec fn spec_fold(text: Text) -> Text {
   if fold(text) returns _ { fold(text) } else { text }
 }
 
-spec fn fits_pattern(value: Str, pattern: Str) -> Bool {
+spec fn spec_matches(value: Str, pattern: Str) -> Bool {
   matches(value, pattern) returns _ and matches(value, pattern)
 }
 
-internal spec fn pieces_of(template: Text) -> List<Piece> {
+internal spec fn spec_parse_template(template: Text) -> List<Piece> {
   if parse_template(template) returns pieces { pieces } else { [] }
 }
 
-spec fn clean_text(value: Text) -> SlotText? {
+spec fn spec_cleaned(value: Text) -> SlotText? {
   if cleaned(value) returns _ { cleaned(value) } else { none }
 }
 
-spec fn part_in(value: Text, part: Part) -> SlotText? {
+spec fn spec_part_of(value: Text, part: Part) -> SlotText? {
   if part_of(value, part) returns _ { part_of(value, part) } else { none }
 }
 
-spec fn folder_name(text: Text, limit: SlotLimit?) -> Text {
+spec fn spec_name_within(text: Text, limit: SlotLimit?) -> Text {
   if name_within(text, limit) returns _ { name_within(text, limit) } else { "_" }
 }
 

@@ -1,7 +1,7 @@
 // What counts in a name that a person types, and what can't be seen in it.
 
 import unicode
-import ./meaning { key_of_label }
+import ./meaning { spec_label_key }
 
 internal fn is_invisible(c: Char) -> Bool {
   c is '\u{ad}' | '\u{200b}'..='\u{200f}' | '\u{2060}' | '\u{feff}'
@@ -30,7 +30,7 @@ internal fn without_invisible(text: Str) -> Text {
 
 // Two labels are one if they have the same key.
 internal fn label_key(label: Str) -> Text {
-  claim result == key_of_label(label)
+  claim result == spec_label_key(label)
 
   if not has_invisible(label) { return unicode.name_key(label) }  // This saves a copy.
   unicode.name_key(without_invisible(label))

@@ -1,6 +1,6 @@
 // How a pattern is written. In a pattern, * is any letters, ? is one and \ escapes.
 
-import ./validity { escapes_only_specials }
+import ./validity { spec_has_stray_backslash }
 
 internal type Token = any_letter | literal(Literal)
 
@@ -35,7 +35,7 @@ internal fn segments_of(pattern: Str) -> List<Segment> {
 }
 
 internal fn has_stray_backslash(pattern: Str) -> Bool {
-  claim result == not escapes_only_specials(pattern)
+  claim result == spec_has_stray_backslash(pattern)
 
   var is_in_escape = false
   for byte in pattern.bytes {

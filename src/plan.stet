@@ -2,7 +2,7 @@
 
 import ./facts { Facts }
 import ./failures { Failure }
-import ./meaning { Seen, key_of_label }
+import ./meaning { Seen, spec_label_key }
 import ./names { label_key }
 import ./precedence { Action, Precedence, Request }
 
@@ -83,7 +83,7 @@ internal fn reconcile(
   var copies = Additions {}, labels = Additions {}, decisions = List<Decision>()
   for at, request in requests {
     invariant every place, _ in copies.rule_by_key { copies.names.has(place) }
-    invariant every label in labels.names { labels.rule_by_key.has(key_of_label(label)) }
+    invariant every label in labels.names { labels.rule_by_key.has(spec_label_key(label)) }
     invariant are_new_labels(labels.names, facts.seen)
     invariant every place: Text {
       home == place or copies.rule_by_key.get(place) == first_to_ask(requests, at, :copy_to(place))
@@ -185,8 +185,8 @@ internal spec fn Plan.repeats_no_label(self, arrived: Seen) -> Bool {
 
 spec fn are_new_labels(labels: [Text], arrived: Seen) -> Bool {
   every i, label in labels {
-    not arrived.has_label(key_of_label(label))
-      and every j in 0..i { key_of_label(labels[j]) != key_of_label(label) }
+    not arrived.has_label(spec_label_key(label))
+      and every j in 0..i { spec_label_key(labels[j]) != spec_label_key(label) }
   }
 }
 
@@ -230,8 +230,8 @@ spec fn is_true_outcome(
     (:copy_to(place), none) if home == place => outcome is :already_so
     (:copy_to(place), _) => is_first_or_merged(outcome, requests, at, :copy_to(place))
     (:label(_), some(won)) if is_lost => outcome == :nothing_to_label(won.rule)
-    (:label(label), _) if arrived.has_label(key_of_label(label)) => outcome is :already_so
-    (:label(label), _) => is_first_or_merged(outcome, requests, at, :label(key_of_label(label)))
+    (:label(label), _) if arrived.has_label(spec_label_key(label)) => outcome is :already_so
+    (:label(label), _) => is_first_or_merged(outcome, requests, at, :label(spec_label_key(label)))
   }
 }
 
@@ -253,7 +253,7 @@ spec fn first_to_ask(requests: [Request], count: Int, effect: Action) -> Text? {
 
 // Two spellings of a label have one effect.
 spec fn effect_of(action: Action) -> Action {
-  if action is :label(label) { :label(key_of_label(label)) } else { action }
+  if action is :label(label) { :label(spec_label_key(label)) } else { action }
 }
 
 pub spec fn Plan.does_what_is_planned(self) -> Bool {

@@ -5,7 +5,7 @@ import ./facts { UsedFields }
 import ./filling { reads_only }
 import ./folder_names { SlotLimit }
 import ./items { Item }
-import ./meaning { fills, pieces_of }
+import ./meaning { fills, spec_parse_template }
 import ./precedence { Action }
 import ./rules { Branch, Rule, Step }
 import ./templates { Piece, Template, parse_template }
@@ -148,7 +148,7 @@ internal spec fn branches_stand_for(
 // Every template has a slot, so `fields.slots` can't be empty. `Filer.plan` relies on that, by way
 // of `no_slots_fill_nothing`: if it's empty, no place is filled, and none needs respelling.
 spec fn is_read_from(template: [Piece], written: Text, fields: UsedFields) -> Bool {
-  template == pieces_of(written)
+  template == spec_parse_template(written)
     and not fields.slots.is_empty()
     and reads_only(template, fields.slots)
 }

@@ -6,7 +6,7 @@ import ./failures { Cause, Failure }
 import ./filling { fill }
 import ./folder_names { SlotLimit }
 import ./meaning {
-  Progress, State, after_first_match, after_rule, after_rules, after_steps, requests_of,
+  Progress, State, requests_of, spec_run_first_match, spec_run_rule, spec_run_rules, spec_run_steps,
 }
 import ./precedence { Action, Request }
 import ./preparing {
@@ -26,7 +26,7 @@ internal fn run_rules(rules: [PreparedRule], take facts: Facts, limit: SlotLimit
 
   claim every written: List<Rule> {
     if rules_stand_for(rules, written, facts.kept_fields) {
-      asked = after_rules(written, 0, facts.seen, [], limit)
+      asked = spec_run_rules(written, 0, facts.seen, [], limit)
       result.requests == asked.requests and result.failure == asked.failure
     }
   }
@@ -36,8 +36,8 @@ internal fn run_rules(rules: [PreparedRule], take facts: Facts, limit: SlotLimit
     invariant identical(facts.kept_fields, old facts.kept_fields)
     invariant every written: List<Rule> {
       if rules_stand_for(rules, written, old facts.kept_fields) {
-        after_rules(written, at, facts.seen, requests, limit)
-          == after_rules(written, 0, old facts.seen, [], limit)
+        spec_run_rules(written, at, facts.seen, requests, limit)
+          == spec_run_rules(written, 0, old facts.seen, [], limit)
       }
     }
 
@@ -70,7 +70,8 @@ internal fn run_rule(
   claim identical(facts.kept_fields, old facts.kept_fields)
   claim every written: Rule {
     if rule.stands_for(written, old facts.kept_fields) {
-      expected = after_rule(written, Progress { seen: old facts.seen, actions: old actions }, limit)
+      expected =
+        spec_run_rule(written, Progress { seen: old facts.seen, actions: old actions }, limit)
       facts.seen == expected.seen
         and actions == expected.actions
         and (if succeeds { expected.state == state_after(result) })
@@ -95,7 +96,7 @@ fn run_steps(
   claim every written: List<Step> {
     if steps_stand_for(steps, written, old facts.kept_fields) {
       expected =
-        after_steps(written, 0, Progress { seen: old facts.seen, actions: old actions }, limit)
+        spec_run_steps(written, 0, Progress { seen: old facts.seen, actions: old actions }, limit)
       facts.seen == expected.seen
         and actions == expected.actions
         and (if succeeds { expected.state == state_after(result) })
@@ -106,8 +107,13 @@ fn run_steps(
   for at, step in steps {
     invariant every written: List<Step> {
       if steps_stand_for(steps, written, old facts.kept_fields) {
-        after_steps(written, at, Progress { seen: facts.seen, actions }, limit)
-          == after_steps(written, 0, Progress { seen: old facts.seen, actions: old actions }, limit)
+        spec_run_steps(written, at, Progress { seen: facts.seen, actions }, limit)
+          == spec_run_steps(
+            written,
+            0,
+            Progress { seen: old facts.seen, actions: old actions },
+            limit,
+          )
       }
     }
 
@@ -148,7 +154,7 @@ fn run_first_match(
   claim identical(facts.kept_fields, old facts.kept_fields)
   claim every written: List<Branch> {
     if branches_stand_for(branches, written, old facts.kept_fields) {
-      expected = after_first_match(written, 0, start, limit)
+      expected = spec_run_first_match(written, 0, start, limit)
       facts.seen == expected.seen
         and actions == expected.actions
         and (if succeeds { expected.state == state_after(result) })
@@ -159,7 +165,8 @@ fn run_first_match(
   for at, branch in branches {
     invariant every written: List<Branch> {
       if branches_stand_for(branches, written, old facts.kept_fields) {
-        after_first_match(written, at, start, limit) == after_first_match(written, 0, start, limit)
+        spec_run_first_match(written, at, start, limit)
+          == spec_run_first_match(written, 0, start, limit)
       }
     }
 

@@ -25,7 +25,7 @@ internal type Spellings = Map<Text, Text>
 
 // A place takes the spelling that it has in `plain`, or else that of its first request.
 internal fn respelled(requests: [Request], plain: Spellings) -> List<Request> {
-  claim result == in_one_spelling(requests, plain)
+  claim result == spec_respelled(requests, plain)
 
   var filled = Spellings(), settled = List<Request>()
   for at, request in requests {
@@ -58,23 +58,23 @@ fn settle(place: Text, plain: Spellings, edit filled: Spellings) -> Text {
 // What spellings mean, for the claims. It's kept apart from the code that it checks.
 
 // A proof allows that building the key may run out of memory. This has a value even then.
-internal spec fn key_of_place(place: Text) -> Text {
+internal spec fn spec_place_key(place: Text) -> Text {
   if place_key(place) returns _ { place_key(place) } else { place }
 }
 
 internal spec fn are_two_spellings(a: Text, b: Text) -> Bool {
-  a != b and key_of_place(a) == key_of_place(b)
+  a != b and spec_place_key(a) == spec_place_key(b)
 }
 
 internal spec fn is_keyed(spellings: Spellings) -> Bool {
-  every key, place in spellings { key == key_of_place(place) }
+  every key, place in spellings { key == spec_place_key(place) }
 }
 
 internal spec fn has_spelling(spellings: Spellings, place: Text) -> Bool {
-  spellings.get(key_of_place(place)) == place
+  spellings.get(spec_place_key(place)) == place
 }
 
-internal spec fn in_one_spelling(requests: [Request], plain: Spellings) -> [Request] {
+internal spec fn spec_respelled(requests: [Request], plain: Spellings) -> [Request] {
   opaque
   requests.map(request => with_one_spelling(request, requests, plain))
 }
@@ -88,26 +88,27 @@ spec fn with_one_spelling(request: Request, requests: [Request], plain: Spelling
 }
 
 spec fn spelling_of(place: Text, requests: [Request], plain: Spellings) -> Text {
-  key = key_of_place(place)
+  key = spec_place_key(place)
   plain.get(key) else first_spelling(requests, requests.size, key) else place
 }
 
 // The first place with this key, among the first `count` requests.
 spec fn first_spelling(requests: [Request], count: Int, key: Text) -> Text? {
   claim if result is some(place) {
-    place.size <= Size.max_items() and key_of_place(place) == key
+    place.size <= Size.max_items() and spec_place_key(place) == key
   }
 
   if not 0 < count <= requests.size { return none }
   if first_spelling(requests, count - 1, key) is some(place) { return place }
   :move_to(last) | :copy_to(last) = requests[count - 1].action else return none
-  if key_of_place(last) == key { last } else { none }
+  if spec_place_key(last) == key { last } else { none }
 }
 
 // The two differ in no more than how a place is spelled.
 internal spec fn is_same_action(a: Action, b: Action) -> Bool {
   match (a, b) {
-    (:move_to(x), :move_to(y)) | (:copy_to(x), :copy_to(y)) => key_of_place(x) == key_of_place(y)
+    (:move_to(x), :move_to(y)) | (:copy_to(x), :copy_to(y)) =>
+      spec_place_key(x) == spec_place_key(y)
     else => a == b
   }
 }
@@ -116,9 +117,9 @@ proof fn first_spelling_lasts(requests: [Request], few: Int, more: Int) {
   require 0 < few <= more <= requests.size
 
   claim if requests[few - 1].action is :move_to(place) | :copy_to(place) {
-    first_spelling(requests, few, key_of_place(place)) is not none
-      and first_spelling(requests, more, key_of_place(place))
-        == first_spelling(requests, few, key_of_place(place))
+    first_spelling(requests, few, spec_place_key(place)) is not none
+      and first_spelling(requests, more, spec_place_key(place))
+        == first_spelling(requests, few, spec_place_key(place))
   }
 
   if few < more { first_spelling_lasts(requests, few, more - 1) }
@@ -128,7 +129,7 @@ proof fn first_spelling_lasts(requests: [Request], few: Int, more: Int) {
 internal proof fn changes_only_spellings(requests: [Request], plain: Spellings) {
   require is_keyed(plain)
 
-  spec settled = in_one_spelling(requests, plain)
+  spec settled = spec_respelled(requests, plain)
 
   claim settled.size == requests.size and every at, request in requests {
     settled[at].rule == request.rule
@@ -144,11 +145,11 @@ spec fn is_plain(action: Action, plain: Spellings) -> Bool {
 internal proof fn leaves_one_spelling(requests: [Request], plain: Spellings) {
   require is_keyed(plain)
 
-  claim has_one_spelling(in_one_spelling(requests, plain), plain)
+  claim has_one_spelling(spec_respelled(requests, plain), plain)
 
   prove every at in 0..requests.size {
     if requests[at].action is :move_to(place) | :copy_to(place) {
-      first_spelling(requests, requests.size, key_of_place(place)) is not none
+      first_spelling(requests, requests.size, spec_place_key(place)) is not none
     }
   } by {
     first_spelling_lasts(requests, at + 1, requests.size)
@@ -159,7 +160,7 @@ internal proof fn leaves_one_spelling(requests: [Request], plain: Spellings) {
 spec fn has_one_spelling(requests: [Request], plain: Spellings) -> Bool {
   every request in requests {
     if request.action is :move_to(a) | :copy_to(a) {
-      (if plain.get(key_of_place(a)) is some(b) { a == b }) and every other in requests {
+      (if plain.get(spec_place_key(a)) is some(b) { a == b }) and every other in requests {
         if other.action is :move_to(b) | :copy_to(b) { not are_two_spellings(a, b) }
       }
     }

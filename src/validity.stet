@@ -8,7 +8,7 @@ import ./spellings { Spellings, are_two_spellings, has_spelling, is_keyed }
 import ./templates { parse_template }
 
 internal spec fn are_valid(default_place: Text, rules: [Rule]) -> Bool {
-  has_text(default_place) and are_sound(rules) and every a: Text {
+  not spec_is_blank(default_place) and are_sound(rules) and every a: Text {
     every b: Text {
       if is_place(default_place, rules, a) and is_place(default_place, rules, b) {
         not are_two_spellings(a, b)
@@ -23,7 +23,7 @@ internal spec fn is_valid_limit(max_slot_bytes: Int?) -> Bool {
 
 internal spec fn are_sound(rules: [Rule]) -> Bool {
   every i, rule in rules {
-    has_text(rule.name)
+    not spec_is_blank(rule.name)
       and is_sound(rule.when)
       and steps_are_sound(rule.then)
       and not discards_by_slip(rule)
@@ -34,8 +34,8 @@ internal spec fn are_sound(rules: [Rule]) -> Bool {
 internal spec fn steps_are_sound(steps: [Step]) -> Bool {
   every step in steps {
     match step {
-      :label(label) => has_text(label)
-      :move_to(place) | :copy_to(place) => has_text(place)
+      :label(label) => not spec_is_blank(label)
+      :move_to(place) | :copy_to(place) => not spec_is_blank(place)
       :label_filled(template) | :move_to_filled(template) | :copy_to_filled(template) =>
         parse_template(template) returns _
       :first_match(branches) => branches_are_sound(branches)
@@ -53,19 +53,20 @@ internal spec fn is_sound(condition: Condition) -> Bool {
     :always => true
     :any_of(parts) => every part in parts { is_sound(part) }
     :all_of(parts) | :none_of(parts) => parts.size > 0 and every part in parts { is_sound(part) }
-    :has_label(name) | :field(name, :exists | :equals(_)) => has_text(name)
-    :field(name, :matches(pattern)) => has_text(name) and escapes_only_specials(pattern)
+    :has_label(name) | :field(name, :exists | :equals(_)) => not spec_is_blank(name)
+    :field(name, :matches(pattern)) =>
+      not spec_is_blank(name) and not spec_has_stray_backslash(pattern)
     :field(name, :contains(text) | :starts_with(text) | :ends_with(text)) =>
-      has_text(name) and text != ""
+      not spec_is_blank(name) and text != ""
     :field(name, :below(limit) | :at_most(limit) | :at_least(limit) | :above(limit)) =>
-      has_text(name) and not limit.is_nan()
+      not spec_is_blank(name) and not limit.is_nan()
   }
 }
 
-// A backslash escapes only a character that needs it, and never the pattern's end.
-internal spec fn escapes_only_specials(pattern: [u8]) -> Bool {
-  every at in 0..=pattern.size {
-    if is_escaped(pattern, at) { at < pattern.size and pattern[at] is '*' | '?' | '\\' }
+// A backslash escapes the pattern's end, or a character that doesn't need it.
+internal spec fn spec_has_stray_backslash(pattern: [u8]) -> Bool {
+  any at in 0..=pattern.size {
+    is_escaped(pattern, at) and (at == pattern.size or pattern[at] is not '*' | '?' | '\\')
   }
 }
 
@@ -99,9 +100,8 @@ internal spec fn is_only_groups(condition: Condition) -> Bool {
     and every part in parts { is_only_groups(part) }
 }
 
-// The name or the place isn't blank.
-spec fn has_text(name: Text) -> Bool {
-  any c in name.chars { not c.is_space() and not is_invisible(c) }
+spec fn spec_is_blank(name: Text) -> Bool {
+  every c in name.chars { c.is_space() or is_invisible(c) }
 }
 
 internal spec fn is_place(default_place: Text, rules: [Rule], place: Text) -> Bool {
