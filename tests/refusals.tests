@@ -69,7 +69,7 @@ test "a slip in a condition is refused wherever it is" {
   ]
 
   (slip, mistake) = each(slips)
-  for placed in rules_around(slip, [:discard]) {
+  for placed in rules_around(slip, [:discard]) + rules_around(slip, []) {
     expect refusal_among_others(placed) == :in_rule(1, "r", mistake)
   }
 }
